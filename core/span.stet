@@ -1,0 +1,54 @@
+// Spans, and the types that they can be measured in.
+
+import time { Date, DayNumber }
+
+// A type whose values lie along a line, a whole number of steps apart. Floats don't, which keeps
+// every length and every test for touching exact.
+pub trait Point: Plain + Ordered {
+  // What the distance between two points is measured in. One step of it is one step of the point.
+  type Length: Point
+
+  // The number of steps from a fixed origin. A later point has a greater position.
+  position(self) -> Int
+
+  // The inverse of `position`. It's only given a point's position, or for a length, the distance
+  // between two points.
+  at(position: Int) -> Self
+}
+
+pub Int is Point {
+  Length = Int
+  fn position(self) -> Int { self }
+  fn at(position: Int) -> Int { position }
+}
+
+pub Duration is Point {
+  Length = Duration
+  fn position(self) -> Int { @micros() }
+  fn at(position: Int) -> Duration {
+    Duration.checked_from_micros(position) else panic("the length is too great for a Duration")
+  }
+}
+
+pub Moment is Point {
+  Length = Duration
+  fn position(self) -> Int { @micros() }
+  fn at(position: Int) -> Moment {
+    Moment.checked_from_micros(position) else panic("the position didn't come from a Moment")
+  }
+}
+
+// The length of a span of dates is a number of days.
+pub Date is Point {
+  Length = Int
+  fn position(self) -> Int { @day_number() }
+  fn at(position: Int) -> Date {
+    Date.from_day_number(DayNumber.of(position) else panic("the position didn't come from a Date"))
+  }
+}
+
+// Everything from `start` up to `end`, but not `end` itself. If they're equal, it's an instant.
+pub data Span<P: Point> { start: P, end: P }
+
+// Panics if the length doesn't fit its type, as for a span from -1 to the greatest Int.
+pub fn Span.length(self) -> P.Length { P.Length.at(@end.position() - @start.position()) }

@@ -1,0 +1,22 @@
+import spanjoin { BackwardSpan, Span, grouped_spans, spans }
+import time { Date }
+
+test "the first item that ends before it starts is refused" {
+  items = [(1, 2), (3, 3), (5, 4), (9, 0)]
+  expect spans(items[..2], item => item.0, item => item.1) succeeds
+  expect spans(items, item => item.0, item => item.1) fails BackwardSpan { index: 2 }
+  expect grouped_spans(items, item => item.0, item => item.1, _ => "a") fails BackwardSpan {
+    index: 2,
+  }
+}
+
+expect "{BackwardSpan { index: 2 }}" == "the item at index 2 ends before it starts"
+
+test "a length is in the unit that suits the points" {
+  expect Span { start: -2, end: 5 }.length() == 7
+  expect Span { start: 10s, end: 1m }.length() == 50s
+  expect Span { start: Moment.epoch() - 1h, end: Moment.epoch() + 30m }.length() == 90m
+
+  start = Date { year: 2028, month: 2, day: 27 }
+  expect Span { start, end: Date { year: 2028, month: 3, day: 1 } }.length() == 3
+}
