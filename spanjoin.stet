@@ -3,10 +3,14 @@
 
 pub module
 
+import ./core/join
+import ./core/rule as rules { Criteria, Steps }
 import ./core/span
+import ./core/stretch { Stretch, stretches }
 
 pub trait Point = span.Point
 pub type Span<P: Point> = span.Span<P>
+pub type Rule<Length> = rules.Rule<Length>
 
 // The span and the group of each item of a list, in the list's order. Make one with `spans` or
 // `grouped_spans`. Results refer to an item by its index in that list.
@@ -20,6 +24,18 @@ pub data BackwardSpan { index: Size }
 BackwardSpan is Shown {
   fn text(self) -> Text { "the item at index {@index} ends before it starts" }
 }
+
+// `:shares_at_least` was given a length below zero. It's refused since it could be meant to match
+// spans across a gap, which no rule does.
+pub data NegativeMinimum {}
+
+NegativeMinimum is Shown {
+  fn text(self) -> Text { "the minimum shared length is negative" }
+}
+
+// Two items that match, by their indexes in the left and right lists, and all that their spans
+// have in common. That's an instant if they only touch, or if one of them is an instant.
+pub data Pair<P: Point> { left: Size, right: Size, shared: Span<P> }
 
 // Reads the spans of items that have no groups. The items can be in any order.
 pub fn spans<Item, P: Point>(items: [Item], start: fn(Item) -> P, end: fn(Item) -> P) -> Spans<P>
@@ -40,4 +56,45 @@ pub fn grouped_spans<Item, P: Point, Group: Key + Copy>(
   }
 
   Spans { spans: all, groups: items.map(group) }
+}
+
+// Returns every pair of an item of this list and one of `right` that match, in order of left index
+// and then right index. Spans that only touch don't match unless `touching` is true.
+pub fn Spans.pairs<P: Point, Group: Key + Copy>(
+  self,
+  right: Spans<P, Group>,
+  rule: Rule<P.Length> = :overlaps,
+  touching: Bool = false,
+) -> List<Pair<P>> fails NegativeMinimum {
+  wanted = criteria(rule, touching)
+  (lefts, rights) = line_up(self, right)
+  join.links(lefts, rights, wanted).map(link => pair(lefts, rights, link.left, link.right))
+}
+
+fn criteria<Length: Point>(rule: Rule<Length>, touching: Bool) -> Criteria {
+  in_steps: Rule<Steps> = match rule {
+    :overlaps => :overlaps
+    :contains => :contains
+    :within => :within
+    :shares_at_least(length) =>
+      :shares_at_least(Steps.of(length.position()) else fail NegativeMinimum {})
+  }
+
+  Criteria { rule: in_steps, touching }
+}
+
+// Converts both lists, with one numbering for their groups.
+fn line_up<P: Point, Group: Key + Copy>(
+  left: Spans<P, Group>,
+  right: Spans<P, Group>,
+) -> (List<Stretch>, List<Stretch>) {
+  var numbers = Map<Group, Size>()
+  lefts = stretches(left.spans, left.groups, edit numbers)
+  (lefts, stretches(right.spans, right.groups, edit numbers))
+}
+
+fn pair<P: Point>(lefts: [Stretch], rights: [Stretch], left: Size, right: Size) -> Pair<P> {
+  start = max(lefts[left].start, rights[right].start)
+  end = min(lefts[left].end, rights[right].end)
+  Pair { left, right, shared: Span { start: P.at(start), end: P.at(end) } }
 }

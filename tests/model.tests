@@ -1,0 +1,102 @@
+// A slow version that checks every combination, and inputs to compare it on. It's written from the
+// specification, and must not call the package's algorithms.
+
+import random
+import spanjoin { Pair, Rule, Span, Spans, grouped_spans }
+
+pub data Item { start: Int, end: Int, group: Int = 0 }
+
+pub fn item(start: Int, end: Int, group: Int = 0) -> Item { Item { start, end, group } }
+
+pub fn read_items(items: [Item]) -> Spans<Int, Int> {
+  grouped_spans(items, item => item.start, item => item.end, item => item.group)
+}
+
+pub fn plain_pairs(
+  lefts: [Item],
+  rights: [Item],
+  rule: Rule<Int>,
+  touching: Bool,
+) -> List<Pair<Int>> {
+  var pairs = List<Pair<Int>>()
+  for left, a in lefts {
+    for right, b in rights {
+      shared = Span { start: max(a.start, b.start), end: min(a.end, b.end) }
+      if a.group != b.group or shared.end < shared.start { continue }
+      if (a.end == b.start or b.end == a.start) and not touching { continue }
+
+      follows_rule = match rule {
+        :overlaps => true
+        :contains => shared == Span { start: b.start, end: b.end }
+        :within => shared == Span { start: a.start, end: a.end }
+        :shares_at_least(minimum) => exact_length(shared) >= minimum
+      }
+
+      if follows_rule { pairs.push(Pair { left, right, shared }) }
+    }
+  }
+
+  pairs
+}
+
+pub fn exact_length(span: Span<Int>) -> i128 { i128(span.end) - i128(span.start) }
+
+pub const every_rule: List<Rule<Int>> = [
+  :overlaps,
+  :contains,
+  :within,
+  :shares_at_least(0),
+  :shares_at_least(1),
+  :shares_at_least(2),
+  :shares_at_least(7),
+  :shares_at_least(Int.max_value()),
+]
+
+// There are few points, so that ties, touches and instants are common. They include both ends of
+// Int's range.
+const points: List<Int> = [
+  Int.min_value(),
+  Int.min_value() + 1,
+  -2,
+  -1,
+  0,
+  1,
+  2,
+  5,
+  Int.max_value() - 1,
+  Int.max_value(),
+]
+
+pub type PointIndex = u8 where it < 10
+
+// What a test generates in place of an Item.
+pub data Sketch { one_end: PointIndex, other_end: PointIndex, is_second_group: Bool }
+
+pub fn items_of(sketches: [Sketch]) -> List<Item> {
+  sketches.map(sketch => {
+    (a, b) = (points[sketch.one_end], points[sketch.other_end])
+    item(min(a, b), max(a, b), Int(sketch.is_second_group))
+  })
+}
+
+// Generated lists are short, so this makes long ones: mostly short spans, with a few long ones.
+pub fn long_lists(seed: u64) -> (List<Item>, List<Item>) {
+  var rng = random.new(seed), items = List<Item>()
+  for _ in 0..300 {
+    start = rng.below(400) - 200
+    longest = if rng.below(20) == 0 { 200 } else { 12 }
+    items.push(item(start, start + rng.below(longest), rng.below(3)))
+  }
+
+  (items[..140].list(), items[140..].list())
+}
+
+// Every span with ends from 0 to 4.
+pub fn small_spans() -> List<Item> {
+  var items = List<Item>()
+  for end in 0..=4 {
+    for start in 0..=end { items.push(item(start, end)) }
+  }
+
+  items
+}
