@@ -7,6 +7,7 @@ import ./core/join
 import ./core/rule as rules { Criteria, Steps }
 import ./core/span
 import ./core/stretch { Stretch, stretches }
+import ./core/summary
 
 pub trait Point = span.Point
 pub type Span<P: Point> = span.Span<P>
@@ -69,6 +70,19 @@ pub fn Spans.pairs<P: Point, Group: Key + Copy>(
   wanted = criteria(rule, touching)
   (lefts, rights) = line_up(self, right)
   join.links(lefts, rights, wanted).map(link => pair(lefts, rights, link.left, link.right))
+}
+
+// Returns the number of pairs that each item of this list is in. It doesn't build or visit the
+// pairs, so it's no slower when there are many.
+pub fn Spans.counts<P: Point, Group: Key + Copy>(
+  self,
+  right: Spans<P, Group>,
+  rule: Rule<P.Length> = :overlaps,
+  touching: Bool = false,
+) -> List<Int> fails NegativeMinimum {
+  wanted = criteria(rule, touching)
+  (lefts, rights) = line_up(self, right)
+  summary.counts(lefts, rights, wanted)
 }
 
 fn criteria<Length: Point>(rule: Rule<Length>, touching: Bool) -> Criteria {

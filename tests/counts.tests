@@ -1,0 +1,34 @@
+import spanjoin { NegativeMinimum }
+import ./model {
+  Item, Sketch, every_rule, item, items_of, long_lists, plain_pairs, read_items, small_spans,
+}
+
+test "each item gets a count, even if it has no matches" {
+  shifts = read_items([item(14, 22), item(6, 14), item(23, 24), item(6, 14, group: 1)])
+  outages = read_items([item(21, 23), item(13, 15), item(2, 3)])
+  expect shifts.counts(outages) == [2, 1, 0, 0]
+  expect shifts.counts(outages, touching: true) == [2, 1, 1, 0]
+  expect outages.counts(shifts) == [1, 2, 0]
+  expect shifts.counts(outages, :shares_at_least(-1)) fails NegativeMinimum {}
+}
+
+fn agrees_with_model(lefts: [Item], rights: [Item]) {
+  for rule in every_rule {
+    for touching in [false, true] {
+      var expected = List.filled(lefts.size, 0)
+      for pair in plain_pairs(lefts, rights, rule, touching) { expected[pair.left] += 1 }
+      expect read_items(lefts).counts(read_items(rights), rule, touching) == expected
+    }
+  }
+}
+
+test "every small span has the model's count" { agrees_with_model(small_spans(), small_spans()) }
+
+test "short lists have the model's counts" (lefts: List<Sketch>, rights: List<Sketch>) {
+  agrees_with_model(items_of(lefts), items_of(rights))
+}
+
+test "long lists have the model's counts" {
+  (lefts, rights) = long_lists(u64(each(0..10)))
+  agrees_with_model(lefts, rights)
+}
