@@ -4,6 +4,7 @@
 pub module
 
 import ./core/join
+import ./core/largest
 import ./core/rule as rules { Criteria, Steps }
 import ./core/span
 import ./core/stretch { Stretch, stretches }
@@ -85,6 +86,24 @@ pub fn Spans.counts<P: Point, Group: Key + Copy>(
   summary.counts(lefts, rights, wanted)
 }
 
+// Returns the pair with the longest shared stretch that each item of this list is in, or none if it
+// has no match. Of pairs that tie, it gives the one with the lowest right index. Like `counts`, it
+// doesn't visit the pairs.
+pub fn Spans.largest_overlaps<P: Point, Group: Key + Copy>(
+  self,
+  right: Spans<P, Group>,
+  rule: Rule<P.Length> = :overlaps,
+  touching: Bool = false,
+) -> List<Pair<P>?> fails NegativeMinimum {
+  wanted = criteria(rule, touching)
+  (lefts, rights) = line_up(self, right)
+  winners = largest.overlaps(lefts, rights, wanted)
+  List.filled_by(
+    lefts.size,
+    left => winners[left].map(winner => pair<P>(lefts, rights, left, winner.index)),
+  )
+}
+
 fn criteria<Length: Point>(rule: Rule<Length>, touching: Bool) -> Criteria {
   in_steps: Rule<Steps> = match rule {
     :overlaps => :overlaps
@@ -108,7 +127,6 @@ fn line_up<P: Point, Group: Key + Copy>(
 }
 
 fn pair<P: Point>(lefts: [Stretch], rights: [Stretch], left: Size, right: Size) -> Pair<P> {
-  start = max(lefts[left].start, rights[right].start)
-  end = min(lefts[left].end, rights[right].end)
+  Stretch { start, end, .. } = lefts[left].shared_with(rights[right])
   Pair { left, right, shared: Span { start: P.at(start), end: P.at(end) } }
 }

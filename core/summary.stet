@@ -21,6 +21,36 @@ pub fn counts(lefts: [Stretch], rights: [Stretch], criteria: Criteria) -> List<I
   totals
 }
 
+// A right item, and how good it is.
+pub data Scored { index: Size, score: i128 }
+
+// The one with the higher score, or if they tie, the one that's first in its list.
+pub fn better(a: Scored?, b: Scored?) -> Scored? {
+  first = a else return b
+  second = b else return a
+  if (first.score, second.index) > (second.score, first.index) { a } else { b }
+}
+
+// The match with the highest score that each left item has, if it has any.
+pub fn best_matches(
+  lefts: [Stretch],
+  rights: [Stretch],
+  criteria: Criteria,
+  score_of: fn(Stretch) -> i128,
+) -> List<Scored?> {
+  var best = List<Scored?>.filled(lefts.size, none)
+  summarize<Scored?>(
+    windows(lefts, :left, criteria),
+    windows(rights, :right, criteria),
+    edit best,
+    none,
+    index => Scored { index, score: score_of(rights[index]) },
+    better,
+  )
+
+  best
+}
+
 // Sets each left window's summary to the values of the right items that match it, combined.
 //
 // Both lists are in order of low edge, and the sweep runs backward. A right window's value goes

@@ -1,0 +1,66 @@
+import spanjoin { NegativeMinimum, Pair, Rule, Span }
+import ./model {
+  Item, Sketch, every_rule, exact_length, item, items_of, long_lists, plain_pairs, read_items,
+  small_spans,
+}
+
+test "each item gets the pair that shares the most, or none" {
+  shifts = read_items([item(6, 14), item(30, 40)])
+  outages = read_items([item(0, 8), item(9, 10), item(11, 20)])
+  expect shifts.largest_overlaps(outages)
+    == [Pair { left: 0, right: 2, shared: Span { start: 11, end: 14 } }, none]
+
+  expect shifts.largest_overlaps(outages, :shares_at_least(-1)) fails NegativeMinimum {}
+}
+
+// The index of the largest overlap of the span from 10 to 20.
+fn winner(rights: [Item], rule: Rule<Int> = :overlaps, touching: Bool = false) -> Size? {
+  read_items([item(10, 20)]).largest_overlaps(read_items(rights), rule, touching)[0]?.right
+}
+
+test "a tie goes to the first in the list" {
+  expect winner([item(17, 30), item(12, 15), item(0, 13)]) == 0
+  expect winner([item(0, 13), item(12, 15), item(17, 30)]) == 0
+  expect winner([item(11, 19), item(10, 20), item(0, 99)]) == 1
+}
+
+test "only a match can win" {
+  expect winner([item(0, 19), item(12, 13)], :contains) == 1
+  expect winner([item(0, 19), item(12, 13)], :shares_at_least(10)) is none
+  expect winner([item(20, 30), item(15, 15)]) == 1
+  expect winner([item(20, 30), item(15, 15)], touching: true) == 0
+}
+
+fn agrees_with_model(lefts: [Item], rights: [Item]) {
+  for rule in every_rule {
+    for touching in [false, true] {
+      var expected = List<Pair<Int>?>.filled(lefts.size, none)
+      for pair in plain_pairs(lefts, rights, rule, touching) {
+        if expected[pair.left] is some(best)
+            and exact_length(best.shared) >= exact_length(pair.shared) {
+          continue
+        }
+
+        expected[pair.left] = pair
+      }
+
+      expect read_items(lefts).largest_overlaps(read_items(rights), rule, touching) == expected
+    }
+  }
+}
+
+test "any two small spans have the model's winner" {
+  all = small_spans()
+  for first in all {
+    for second in all { agrees_with_model(all, [first, second]) }
+  }
+}
+
+test "short lists have the model's winners" (lefts: List<Sketch>, rights: List<Sketch>) {
+  agrees_with_model(items_of(lefts), items_of(rights))
+}
+
+test "long lists have the model's winners" {
+  (lefts, rights) = long_lists(u64(each(0..10)))
+  agrees_with_model(lefts, rights)
+}
