@@ -3,6 +3,7 @@
 
 pub module
 
+import ./core/cover
 import ./core/join
 import ./core/largest
 import ./core/rule as rules { Criteria, Steps }
@@ -13,6 +14,7 @@ import ./core/summary
 pub trait Point = span.Point
 pub type Span<P: Point> = span.Span<P>
 pub type Rule<Length> = rules.Rule<Length>
+pub type Coverage<P: Point> = cover.Coverage<P>
 
 // The span and the group of each item of a list, in the list's order. Make one with `spans` or
 // `grouped_spans`. Results refer to an item by its index in that list.
@@ -102,6 +104,16 @@ pub fn Spans.largest_overlaps<P: Point, Group: Key + Copy>(
     lefts.size,
     left => winners[left].map(winner => pair<P>(lefts, rights, left, winner.index)),
   )
+}
+
+// Cuts each item of this list into the pieces that some item of `right` in its group covers, and
+// the remainders that none does.
+pub fn Spans.coverage<P: Point, Group: Key + Copy>(
+  self,
+  right: Spans<P, Group>,
+) -> List<Coverage<P>> {
+  (lefts, rights) = line_up(self, right)
+  cover.coverage<P>(lefts, rights)
 }
 
 fn criteria<Length: Point>(rule: Rule<Length>, touching: Bool) -> Criteria {
