@@ -1,0 +1,88 @@
+// Joins large lists, checks the answers and prints the times. The argument is how many items each
+// list has. Where every span overlaps every other, a call that visited those pairs wouldn't finish.
+
+import random
+import spanjoin { Spans, grouped_spans }
+
+const default_size = 200_000
+
+data Item { start: Int, end: Int, group: Int = 0 }
+data Wrong { what: Text }
+
+fn read_items(items: [Item]) -> Spans<Int, Int> {
+  grouped_spans(items, item => item.start, item => item.end, item => item.group)
+}
+
+fn timed<T, E>(label: Str, work: fn() -> T fails E) -> T fails E {
+  started = Clock.monotonic()
+  answer = work()
+  Console.print("  {label.pad_end(32)} {(Clock.monotonic() - started).ms()} ms")
+  answer
+}
+
+fn verify(is_right: Bool, what: Str) {
+  if not is_right { fail Wrong { what } }
+}
+
+// Unsorted spans that have about two matches each.
+fn scattered(size: Size, groups: Size) {
+  Console.print("Scattered spans, in {groups.with_noun("group", "groups")}:")
+  var rng = random.new(1), items = List<Item>()
+  for _ in 0..2 * size {
+    start = rng.below(size * 500 / groups)
+    items.push(Item { start, end: start + 1 + rng.below(1000), group: rng.below(groups) })
+  }
+
+  (left, right) = (read_items(items[..size]), read_items(items[size..]))
+  pairs = timed("pairs", () => left.pairs(right))
+  counts = timed("counts", () => left.counts(right))
+  largest = timed("largest_overlaps", () => left.largest_overlaps(right))
+  coverage = timed("coverage", () => left.coverage(right))
+
+  var at = 0
+  for index, count in counts {
+    own = pairs[at..at + count]
+    at += count
+    verify(own.all(pair => pair.left == index), "a count")
+    verify(own.min_by(pair => -pair.shared.length()) == largest[index], "a largest overlap")
+    verify(coverage[index].covered.is_empty() == own.is_empty(), "what's covered")
+
+    pieces = coverage[index].covered + coverage[index].uncovered
+    verify(
+      pieces.sum(piece => piece.length()) == items[index].end - items[index].start,
+      "the pieces",
+    )
+  }
+
+  verify(at == pairs.size, "the number of pairs")
+}
+
+// Spans of one length, each a step later than the last, so all overlap and none is inside another.
+fn crowded(size: Size) {
+  Console.print("Every span overlaps every other:")
+  all = read_items(List.filled_by(size, start => Item { start, end: start + size }))
+  verify(timed("counts", () => all.counts(all)).all(count => count == size), "the counts")
+
+  largest = timed("largest_overlaps", () => all.largest_overlaps(all))
+  verify(largest.all(pair => pair is some(found) and found.left == found.right), "the largest")
+
+  coverage = timed("coverage", () => all.coverage(all))
+  verify(coverage.all(pieces => pieces.uncovered.is_empty()), "the coverage")
+
+  verify(timed("pairs, :contains", () => all.pairs(all, :contains)).size == size, ":contains")
+  verify(timed("pairs, :within", () => all.pairs(all, :within)).size == size, ":within")
+  close = timed("pairs, :shares_at_least", () => all.pairs(all, :shares_at_least(size - 1)))
+  verify(close.size == 3 * size - 2, ":shares_at_least")
+}
+
+fn main() {
+  size = match Env.args() {
+    [] => default_size
+    [text] if text.to_int() is some(number) and 1000 <= number <= 1 << 40 => number
+    else => fail Wrong { what: "the argument, which is a number from 1000 up" }
+  }
+
+  scattered(size, 1)
+  scattered(size, size / 10)
+  crowded(size)
+}
