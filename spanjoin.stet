@@ -8,7 +8,7 @@ import ./core/join
 import ./core/largest
 import ./core/rule as rules { Criteria, Steps }
 import ./core/span
-import ./core/stretch { Stretch, stretches }
+import ./core/stretch { Stretch, have_same_ends, stretches }
 import ./core/summary
 
 pub trait Point = span.Point
@@ -112,6 +112,25 @@ pub fn Spans.coverage<P: Point, Group: Key + Copy>(
   self,
   right: Spans<P, Group>,
 ) -> List<Coverage<P>> {
+  claim result.size == @spans.size
+
+  // Each position in an item's span is in exactly one piece, which is a covered one if and only if
+  // something covers that position. No piece reaches outside the span.
+  claim every index, pieces in result {
+    every position: Int {
+      is_inside = @spans[index].holds(position)
+      is_covered = right.covers(@groups[index], position)
+      pieces.covered.count(piece => piece.holds(position)) == Int(is_inside and is_covered)
+        and pieces.uncovered.count(piece => piece.holds(position))
+          == Int(is_inside and not is_covered)
+    }
+  }
+
+  // The pieces are in order, none is empty, and none could be joined to another of its kind.
+  claim every pieces in result {
+    cover.are_apart(pieces.covered) and cover.are_apart(pieces.uncovered)
+  }
+
   (lefts, rights) = line_up(self, right)
   cover.coverage<P>(lefts, rights)
 }
@@ -133,6 +152,13 @@ fn line_up<P: Point, Group: Key + Copy>(
   left: Spans<P, Group>,
   right: Spans<P, Group>,
 ) -> (List<Stretch>, List<Stretch>) {
+  claim have_same_ends(result.0, left.spans) and have_same_ends(result.1, right.spans)
+  claim every i in 0..left.groups.size {
+    every j in 0..right.groups.size {
+      (result.0[i].group == result.1[j].group) == (left.groups[i] == right.groups[j])
+    }
+  }
+
   var numbers = Map<Group, Size>()
   lefts = stretches(left.spans, left.groups, edit numbers)
   (lefts, stretches(right.spans, right.groups, edit numbers))
@@ -141,4 +167,9 @@ fn line_up<P: Point, Group: Key + Copy>(
 fn pair<P: Point>(lefts: [Stretch], rights: [Stretch], left: Size, right: Size) -> Pair<P> {
   Stretch { start, end, .. } = lefts[left].shared_with(rights[right])
   Pair { left, right, shared: Span { start: P.at(start), end: P.at(end) } }
+}
+
+// Whether some item of this group has the position in its span.
+pub spec fn Spans.covers<P: Point, Group: Key>(self, group: Group, position: Int) -> Bool {
+  any index in 0..@spans.size { @groups[index] == group and @spans[index].holds(position) }
 }

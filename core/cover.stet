@@ -8,18 +8,39 @@ import ./stretch { Stretch }
 pub data Coverage<P: Point> { covered: List<Span<P>> = [], uncovered: List<Span<P>> = [] }
 
 pub fn coverage<P: Point>(lefts: [Stretch], rights: [Stretch]) -> List<Coverage<P>> {
+  claim result.size == lefts.size
+  claim every index, left in lefts { is_cut(result[index], left, left.end, rights) }
+
   blocks = merged(rights)
   lefts.map(left => cut<P>(left, blocks))
 }
 
 // All that the stretches cover, in order, as blocks with a gap between any two of a group.
 fn merged(stretches: [Stretch]) -> List<Stretch> {
+  claim are_blocks(result)
+  claim every group: Size {
+    every position: Int {
+      covers(result, group, position) == covers(stretches, group, position)
+    }
+  }
+
   var sorted = stretches.filter(stretch => stretch.start < stretch.end)
   sorted.sort_by_int(stretch => stretch.start)
   sorted.sort_by_int(stretch => stretch.group)
 
   var blocks = List<Stretch>()
-  for stretch in sorted {
+  for done, stretch in sorted {
+    invariant are_blocks(blocks)
+    invariant every block in blocks {
+      every later in sorted[done..] { (block.group, block.start) <= (later.group, later.start) }
+    }
+
+    invariant every group: Size {
+      every position: Int {
+        covers(blocks, group, position) == covers(sorted[..done], group, position)
+      }
+    }
+
     if edit blocks.last() is some(last)
         and last.group == stretch.group
         and stretch.start <= last.end {
@@ -33,11 +54,33 @@ fn merged(stretches: [Stretch]) -> List<Stretch> {
 }
 
 fn cut<P: Point>(stretch: Stretch, blocks: [Stretch]) -> Coverage<P> {
+  proved require are_blocks(blocks)
+  claim is_cut(result, stretch, stretch.end, blocks)
+
   var pieces = Coverage<P> {}, from = stretch.start
 
   // This is the first block that ends after `from`.
   var next = blocks.partition_point(block => (block.group, block.end) <= (stretch.group, from))
   while from < stretch.end {
+    invariant stretch.start <= from <= stretch.end and 0 <= next <= blocks.size
+    invariant every block in blocks[..next] {
+      from == stretch.end or (block.group, block.end) <= (stretch.group, from)
+    }
+
+    invariant every block in blocks[next..] {
+      from == stretch.end or (stretch.group, from) < (block.group, block.end)
+    }
+
+    invariant is_cut(pieces, stretch, from, blocks)
+    invariant from == stretch.end or every span in pieces.uncovered { span.end.position() < from }
+    invariant from == stretch.end or every span in pieces.covered {
+      span.end.position() <= from and every block in blocks[next..] {
+        (stretch.group, span.end.position()) < (block.group, block.start)
+      }
+    }
+
+    decreases stretch.end - from
+
     if blocks.get(next) is some(block)
         and block.group == stretch.group
         and block.start < stretch.end {
@@ -56,3 +99,40 @@ fn cut<P: Point>(stretch: Stretch, blocks: [Stretch]) -> Coverage<P> {
 }
 
 fn piece<P: Point>(start: Int, end: Int) -> Span<P> { Span { start: P.at(start), end: P.at(end) } }
+
+pub spec fn covers(stretches: [Stretch], group: Int, position: Int) -> Bool {
+  any stretch in stretches {
+    stretch.group == group and stretch.start <= position < stretch.end
+  }
+}
+
+spec fn are_blocks(blocks: [Stretch]) -> Bool {
+  (every block in blocks { block.start < block.end }) and every j in 0..blocks.size {
+    every i in 0..j {
+      (blocks[i].group, blocks[i].end) < (blocks[j].group, blocks[j].start)
+    }
+  }
+}
+
+// The spans are in order, none is empty, and there's a gap between any two.
+pub spec fn are_apart<P: Point>(spans: [Span<P>]) -> Bool {
+  (every span in spans { span.start.position() < span.end.position() })
+    and every j in 0..spans.size {
+      every i in 0..j { spans[i].end.position() < spans[j].start.position() }
+    }
+}
+
+// The stretch has been cut correctly from its start up to `end`, and there are no other pieces.
+pub spec fn is_cut<P: Point>(
+  pieces: Coverage<P>,
+  stretch: Stretch,
+  end: Int,
+  others: [Stretch],
+) -> Bool {
+  are_apart(pieces.covered) and are_apart(pieces.uncovered) and every position: Int {
+    is_inside = stretch.start <= position < end
+    is_covered = covers(others, stretch.group, position)
+    pieces.covered.count(span => span.holds(position)) == Int(is_inside and is_covered)
+      and pieces.uncovered.count(span => span.holds(position)) == Int(is_inside and not is_covered)
+  }
+}

@@ -52,3 +52,7 @@ pub data Span<P: Point> { start: P, end: P }
 
 // Panics if the length doesn't fit its type, as for a span from -1 to the greatest Int.
 pub fn Span.length(self) -> P.Length { P.Length.at(@end.position() - @start.position()) }
+
+pub spec fn Span.holds(self, position: Int) -> Bool {
+  @start.position() <= position < @end.position()
+}

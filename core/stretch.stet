@@ -23,13 +23,46 @@ pub fn stretches<P: Point, Group: Key + Copy>(
 ) -> List<Stretch> {
   from groups
   require groups.size == spans.size
+  proved require every span in spans { span.start.position() <= span.end.position() }
+  proved require is_numbering(numbers)
+  claim is_numbering(numbers) and is_extended(old numbers, numbers)
+  claim are_converted(result, spans, groups, numbers)
 
   var converted = List<Stretch>()
   for index, span in spans {
+    invariant is_numbering(numbers) and is_extended(old numbers, numbers)
+    invariant are_converted(converted, spans[..index], groups[..index], numbers)
+
     unused = numbers.size
     group = numbers.get_or_insert(groups[index], unused)
     converted.push(Stretch { group, start: span.start.position(), end: span.end.position() })
   }
 
   converted
+}
+
+// No two groups have the same number, and the map's size is one that's free.
+pub spec fn is_numbering<Group: Key>(numbers: Map<Group, Size>) -> Bool {
+  every index, entry in numbers.entry_list() { entry.value == index }
+}
+
+spec fn is_extended<Group: Key>(before: Map<Group, Size>, after: Map<Group, Size>) -> Bool {
+  every group, number in before { after.get(group) == number }
+}
+
+spec fn are_converted<P: Point, Group: Key>(
+  converted: [Stretch],
+  spans: [Span<P>],
+  groups: [Group],
+  numbers: Map<Group, Size>,
+) -> Bool {
+  converted.size == groups.size
+    and have_same_ends(converted, spans)
+    and every index, group in groups { numbers.get(group) == converted[index].group }
+}
+
+pub spec fn have_same_ends<P: Point>(converted: [Stretch], spans: [Span<P>]) -> Bool {
+  converted.size == spans.size and every index, span in spans {
+    converted[index].start == span.start.position() and converted[index].end == span.end.position()
+  }
 }
