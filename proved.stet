@@ -2,22 +2,26 @@
 // here to make those calls, with each type of point that the package supports.
 
 import time { Date }
-import ./spanjoin { Point, Spans }
+import ./spanjoin { Point, Rule, grouped_spans, spans }
 
-fn call_everything<P: Point, Group: Key + Copy>(left: Spans<P, Group>, right: Spans<P, Group>) {
+pub data Item<P: Point, Group> { start: P, end: P, group: Group }
+
+pub data Inputs<P: Point, Group> {
+  lefts: List<Item<P, Group>>,
+  rights: List<Item<P, Group>>,
+  rule: Rule<P.Length>,
+  touching: Bool,
+}
+
+fn make_calls<P: Point, Group: Key + Copy>(inputs: Inputs<P, Group>) {
+  _ = spans(inputs.lefts, item => item.start, item => item.end)
+  left = grouped_spans(inputs.lefts, item => item.start, item => item.end, item => item.group)
+  right = grouped_spans(inputs.rights, item => item.start, item => item.end, item => item.group)
   _ = left.coverage(right)
+  _ = left.pairs(right, inputs.rule, inputs.touching)
 }
 
-pub fn with_ints(left: Spans<Int>, right: Spans<Int>) { call_everything(left, right) }
-
-pub fn with_moments(left: Spans<Moment, Text>, right: Spans<Moment, Text>) {
-  call_everything(left, right)
-}
-
-pub fn with_durations(left: Spans<Duration, Int>, right: Spans<Duration, Int>) {
-  call_everything(left, right)
-}
-
-pub fn with_dates(left: Spans<Date, Text>, right: Spans<Date, Text>) {
-  call_everything(left, right)
-}
+pub fn with_ints(inputs: Inputs<Int, ()>) { make_calls(inputs) }
+pub fn with_moments(inputs: Inputs<Moment, Text>) { make_calls(inputs) }
+pub fn with_durations(inputs: Inputs<Duration, Int>) { make_calls(inputs) }
+pub fn with_dates(inputs: Inputs<Date, Text>) { make_calls(inputs) }

@@ -6,7 +6,7 @@ pub module
 import ./core/cover
 import ./core/join
 import ./core/largest
-import ./core/rule as rules { Criteria, Steps }
+import ./core/rule as rules { Criteria }
 import ./core/span
 import ./core/stretch { Stretch, have_same_ends, stretches }
 import ./core/summary
@@ -44,6 +44,11 @@ pub data Pair<P: Point> { left: Size, right: Size, shared: Span<P> }
 // Reads the spans of items that have no groups. The items can be in any order.
 pub fn spans<Item, P: Point>(items: [Item], start: fn(Item) -> P, end: fn(Item) -> P) -> Spans<P>
     fails BackwardSpan {
+  claim fails == items.any(item => end(item) < start(item))
+  claim if succeeds {
+    result.spans == items.map(item => Span { start: start(item), end: end(item) })
+  }
+
   grouped_spans(items, start, end, _ => ())
 }
 
@@ -54,6 +59,13 @@ pub fn grouped_spans<Item, P: Point, Group: Key + Copy>(
   end: fn(Item) -> P,
   group: fn(Item) -> Group,
 ) -> Spans<P, Group> fails BackwardSpan {
+  claim fails == items.any(item => end(item) < start(item))
+  claim if succeeds {
+    result.spans == items.map(item => Span { start: start(item), end: end(item) })
+  }
+
+  claim if succeeds { result.groups == items.map(group) }
+
   all = items.map(item => Span { start: start(item), end: end(item) })
   if all.find_where(each => each.end.position() < each.start.position()) is some(index) {
     fail BackwardSpan { index }
@@ -70,6 +82,49 @@ pub fn Spans.pairs<P: Point, Group: Key + Copy>(
   rule: Rule<P.Length> = :overlaps,
   touching: Bool = false,
 ) -> List<Pair<P>> fails NegativeMinimum {
+  claim fails == (rule is :shares_at_least(minimum) and minimum.position() < 0)
+
+  // Every pair is a match, and has all that its spans share.
+  claim if succeeds {
+    every each in result {
+      @matches(each.left, right, each.right, rule, touching) and @has_shared_stretch(each, right)
+    }
+  }
+
+  // Every match is a pair.
+  claim if succeeds {
+    every i in 0..@spans.size {
+      every j in 0..right.spans.size {
+        if @matches(i, right, j, rule, touching) {
+          any each in result { each.left == i and each.right == j }
+        }
+      }
+    }
+  }
+
+  // The pairs are in order, and none is listed twice.
+  claim if succeeds {
+    every j in 0..result.size {
+      every i in 0..j {
+        (result[i].left, result[i].right) < (result[j].left, result[j].right)
+      }
+    }
+  }
+
+  // Whatever the rule, nobody is paired across groups, or across a gap, or for a mere touch that
+  // the caller didn't ask about.
+  claim if succeeds {
+    every each in result {
+      (a, b) = (@spans[each.left], right.spans[each.right])
+      @groups[each.left] == right.groups[each.right]
+        and if touching {
+          a.start <= b.end and b.start <= a.end
+        } else {
+          a.start < b.end and b.start < a.end
+        }
+    }
+  }
+
   wanted = criteria(rule, touching)
   (lefts, rights) = line_up(self, right)
   join.links(lefts, rights, wanted).map(link => pair(lefts, rights, link.left, link.right))
@@ -136,14 +191,14 @@ pub fn Spans.coverage<P: Point, Group: Key + Copy>(
 }
 
 fn criteria<Length: Point>(rule: Rule<Length>, touching: Bool) -> Criteria {
-  in_steps: Rule<Steps> = match rule {
+  in_steps: Rule<Int> = match rule {
     :overlaps => :overlaps
     :contains => :contains
     :within => :within
-    :shares_at_least(length) =>
-      :shares_at_least(Steps.of(length.position()) else fail NegativeMinimum {})
+    :shares_at_least(length) => :shares_at_least(length.position())
   }
 
+  if rules.has_negative_minimum(in_steps) { fail NegativeMinimum {} }
   Criteria { rule: in_steps, touching }
 }
 
@@ -167,6 +222,35 @@ fn line_up<P: Point, Group: Key + Copy>(
 fn pair<P: Point>(lefts: [Stretch], rights: [Stretch], left: Size, right: Size) -> Pair<P> {
   Stretch { start, end, .. } = lefts[left].shared_with(rights[right])
   Pair { left, right, shared: Span { start: P.at(start), end: P.at(end) } }
+}
+
+// The claims above are written in terms of these definitions, which are never compiled.
+
+// Whether item `i` of this list and item `j` of `right` exist, and match.
+pub spec fn Spans.matches<P: Point, Group: Key>(
+  self,
+  i: Int,
+  right: Spans<P, Group>,
+  j: Int,
+  rule: Rule<P.Length>,
+  touching: Bool,
+) -> Bool {
+  0 <= i < @spans.size
+    and 0 <= j < right.spans.size
+    and @groups[i] == right.groups[j]
+    and rules.spans_match(@spans[i], right.spans[j], rule, touching)
+}
+
+// Whether a pair's stretch runs from the later of its spans' starts to the earlier of their ends.
+pub spec fn Spans.has_shared_stretch<P: Point, Group>(
+  self,
+  pair: Pair<P>,
+  right: Spans<P, Group>,
+) -> Bool {
+  @spans.get(pair.left) is some(a)
+    and right.spans.get(pair.right) is some(b)
+    and pair.shared.start.position() == max(a.start.position(), b.start.position())
+    and pair.shared.end.position() == min(a.end.position(), b.end.position())
 }
 
 // Whether some item of this group has the position in its span.

@@ -5,6 +5,7 @@
 // other's high edge. So the sweeps only know about windows, and never look at a pair that overlaps
 // but fails the rule.
 
+import ./span { Point, Span }
 import ./stretch { Stretch }
 
 // Which spans match. Under any rule, two that only touch don't unless the caller asks for that.
@@ -17,28 +18,43 @@ pub type Rule<Length> =
   | shares_at_least(Length)
 
 // A rule, and whether spans match if one ends just where the other starts.
-pub data Criteria { rule: Rule<Steps>, touching: Bool }
+pub data Criteria { rule: Rule<Int>, touching: Bool } where not has_negative_minimum(rule)
 
-// A length in positions.
-pub type Steps = Int where it >= 0
+pub fn has_negative_minimum(rule: Rule<Int>) -> Bool {
+  rule is :shares_at_least(minimum) and minimum < 0
+}
 
 pub type Side = left | right
 
 pub data Edges { low: Int, high: Int }
 
 // The rules in the words of the specification. It shares no code with the windows.
+pub spec fn spans_match<P: Point>(
+  left: Span<P>,
+  right: Span<P>,
+  rule: Rule<P.Length>,
+  touching: Bool,
+) -> Bool {
+  (left_start, left_end) = (left.start.position(), left.end.position())
+  (right_start, right_end) = (right.start.position(), right.end.position())
+  shared = min(left_end, right_end) - max(left_start, right_start)
+  only_touch = left_end == right_start or right_end == left_start
+  shared >= 0 and (touching or not only_touch) and match rule {
+    :overlaps => true
+    :contains => left_start <= right_start and right_end <= left_end
+    :within => right_start <= left_start and left_end <= right_end
+    :shares_at_least(minimum) => shared >= minimum.position()
+  }
+}
+
 pub spec fn matches(left: Stretch, right: Stretch, criteria: Criteria) -> Bool {
-  shared = min(left.end, right.end) - max(left.start, right.start)
-  only_touch = left.end == right.start or right.end == left.start
   left.group == right.group
-    and shared >= 0
-    and (criteria.touching or not only_touch)
-    and match criteria.rule {
-      :overlaps => true
-      :contains => left.start <= right.start and right.end <= left.end
-      :within => right.start <= left.start and left.end <= right.end
-      :shares_at_least(minimum) => shared >= minimum
-    }
+    and spans_match(
+      Span { start: left.start, end: left.end },
+      Span { start: right.start, end: right.end },
+      criteria.rule,
+      criteria.touching,
+    )
 }
 
 // Returns none for a span that can't match anything. The low edge may be above the high one.

@@ -1,4 +1,4 @@
-fn try_rule(left: (Int, Int), right: (Int, Int), rule: Rule<Steps>, touching: Bool) -> Bool {
+fn try_rule(left: (Int, Int), right: (Int, Int), rule: Rule<Int>, touching: Bool) -> Bool {
   is_match(
     Stretch { group: 0, start: left.0, end: left.1 },
     Stretch { group: 0, start: right.0, end: right.1 },
@@ -23,7 +23,7 @@ test try_rule {
 }
 
 test "an instant overlaps a span that it's inside, and only touches its edges" {
-  rule: Rule<Steps> = each(:overlaps, :within, :shares_at_least(0))
+  rule: Rule<Int> = each(:overlaps, :within, :shares_at_least(0))
   expect try_rule((3, 3), (0, 5), rule, false)
 
   other = each((3, 5), (0, 3), (3, 3))
@@ -38,7 +38,7 @@ test "the ends of Int's range don't overflow" {
   expect not try_rule((least, least + 1), (least, greatest), :shares_at_least(2), false)
 
   instant = each((least, least), (greatest, greatest))
-  rule: Rule<Steps> = each(:overlaps, :within)
+  rule: Rule<Int> = each(:overlaps, :within)
   expect not try_rule(instant, (least, greatest), rule, false)
   expect try_rule(instant, (least, greatest), rule, true)
 }
