@@ -17,3 +17,14 @@
 5. An item's count and its largest overlap agree with its pairs.
 6. An item's covered and uncovered pieces rebuild its span exactly, without overlapping, and a part
    is uncovered only if nothing covers it.
+
+## Other rules
+- If several items of a list end before they start, `BackwardSpan` gives the first one's index.
+- Equal items are separate items, and a list that's joined to itself pairs each item with itself too,
+  if the rule allows that.
+- `:shares_at_least(0)` is the same as `:overlaps`, so it doesn't match spans that only touch unless
+  that's asked for.
+- An instant has no covered or uncovered pieces. It covers nothing, and doesn't split a remainder.
+- A match that shares no length (a touch or an instant) is still counted, and is the largest overlap
+  of an item that has no better one.
+- A list with groups can only be joined to another whose groups have the same type.

@@ -1,2 +1,96 @@
 # spanjoin
-A Stet package that joins two lists of spans, and reports the parts that nothing covered.
+A Stet package that joins two lists of spans by overlap, containment or a minimum shared length, and
+reports the parts of each span that nothing covered.
+
+Add it to your project, with the path of this folder in place of DIR:
+
+    stet add DIR local/spanjoin
+
+Then give it a function for each item's start and end, and if you like, its group:
+
+```stet
+import local/spanjoin { grouped_spans }
+
+data Shift { worker: Text, site: Text, start: Int, end: Int }
+data Outage { site: Text, start: Int, end: Int }
+
+fn main() {
+  shifts = [
+    Shift { worker: "Ann", site: "mill", start: 6, end: 14 },
+    Shift { worker: "Bo", site: "mill", start: 14, end: 22 },
+  ]
+
+  outages = [Outage { site: "mill", start: 12, end: 15 }, Outage { site: "dock", start: 0, end: 9 }]
+
+  worked = grouped_spans(shifts, shift => shift.start, shift => shift.end, shift => shift.site)
+  dark = grouped_spans(outages, outage => outage.start, outage => outage.end, outage => outage.site)
+
+  for pair in worked.pairs(dark) {
+    // Prints "Ann lost 2 h", and then "Bo lost 1 h".
+    Console.print("{shifts[pair.left].worker} lost {pair.shared.length()} h")
+  }
+
+  // Prints "[1, 0]", since only Ann lost two hours or more.
+  Console.print("{worked.counts(dark, :shares_at_least(2))}")
+
+  // Prints "Ann had power from 6 to 12".
+  for piece in worked.coverage(dark)[0].uncovered {
+    Console.print("Ann had power from {piece.start} to {piece.end}")
+  }
+}
+```
+
+demo/main.stet is a longer example, with real times.
+
+## The calls
+| Call | What it returns |
+|-|-|
+| `spans(items, start, end)` | A list's spans. It fails with `BackwardSpan` if an item ends before it starts. |
+| `grouped_spans(items, start, end, group)` | The same, but only items of equal groups match or cover each other. |
+| `left.pairs(right, rule, touching)` | Each matching pair's `left` and `right` indexes and its `shared` span, in order of those indexes. |
+| `left.largest_overlaps(right, rule, touching)` | For each left item, the pair that shares the most, or none. A tie goes to the lowest right index. |
+| `left.counts(right, rule, touching)` | For each left item, how many matches it has. |
+| `left.coverage(right)` | For each left item, its `covered` and `uncovered` pieces, each in order. |
+
+The lists needn't be sorted, or hold the same type of item. To ask about the right list's items, swap
+the two. `rule` and `touching` can be left out.
+
+| Rule | Two spans match if |
+|-|-|
+| `:overlaps` (the default) | they overlap |
+| `:contains` | the left one has all of the right one |
+| `:within` | the right one has all of the left one |
+| `:shares_at_least(length)` | they overlap by that much or more. A negative length fails with `NegativeMinimum` |
+
+A span includes its start and not its end, so a stay whose last day is the 7th ends on the 8th. Two
+spans *only touch* if one ends where the other starts. Under any rule, those don't match unless you
+pass `touching: true`. A span whose start and end are equal is an instant, which overlaps a span that
+it's strictly inside, and only touches one that starts or ends there.
+
+Starts and ends can be an `Int`, a `Moment`, a `Duration`, a `time.Date` or a type of your own that
+is a `Point`. Lengths are Durations for Moments and Durations, and days for Dates. Floats aren't
+supported, so round them to a whole unit first. A span can run over the whole range of its type,
+though `length()` panics if its answer doesn't fit.
+
+## Speed
+For n items, each call takes about n log n steps, plus the size of its answer. So counts and largest
+overlaps stay fast even if everything overlaps. With a million unsorted items on each side,
+test/large.stet measured about 2 s for `largest_overlaps`, and under 0.5 s for each other call.
+
+## What's proved and what's tested
+These are proved for lists of any size:
+- The pairs are exactly those that checking every combination would find, each listed once and in
+  order, with all that its two spans share.
+- Items of different groups are never paired, and spans that only touch aren't unless you ask.
+- Every point of an item's span is in exactly one of its pieces, which is a covered one if and only
+  if an item of its group covers that point. No piece is empty, reaches outside the span, or could be
+  joined to another of its kind.
+- `spans` and `grouped_spans` keep what your functions return, and fail only if an item ends before
+  it starts. `pairs` fails only for a negative minimum.
+
+The proofs are checked for the four built-in types of point, each with one type of group and with
+functions that read a field (proved.stet). They're about calls that return.
+
+Counts and largest overlaps are only tested, against a version that checks every combination. So are
+`length()`, the speed, and that no call panics at the ends of Int's range. Nothing checks that a
+`Point` of your own keeps that trait's rules.
