@@ -56,6 +56,7 @@ fn merged(stretches: [Stretch]) -> List<Stretch> {
 fn cut<P: Point>(stretch: Stretch, blocks: [Stretch]) -> Coverage<P> {
   proved require are_blocks(blocks)
   claim is_cut(result, stretch, stretch.end, blocks)
+  claim terminates
 
   var pieces = Coverage<P> {}, from = stretch.start
 

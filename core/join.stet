@@ -72,6 +72,7 @@ fn walk(left: Window, rights: [Window], edit next: [Int], edit found: List<Link>
   }
 
   claim has_links(found, left, rights)
+  claim terminates
 
   var from = 0
   while next[from] < rights.size and rights[next[from]].opens_by(left) {
