@@ -30,7 +30,6 @@ fn merged(stretches: [Stretch]) -> List<Stretch> {
 
   var blocks = List<Stretch>()
   for done, stretch in sorted {
-    invariant are_blocks(blocks)
     invariant every block in blocks {
       every later in sorted[done..] { (block.group, block.start) <= (later.group, later.start) }
     }

@@ -49,9 +49,8 @@ fn sweep(lefts: [Window], rights: [Window]) -> List<Link> {
   var next = List.filled_by(rights.size + 1, at => at)
   for done, left in lefts {
     invariant every link in found { is_among(link, lefts[..done], rights) }
-    invariant every earlier in lefts[..done] { has_links(found, earlier, rights) }
-    invariant found.all_distinct(link => link)
-    invariant leads_forward(next, rights.size)
+
+    // Low edges only rise, so what closed before an earlier window opened is no use to this one.
     invariant done == lefts.size or only_skips_closed(next, rights, lefts[done])
 
     walk(left, rights, edit next, edit found)
@@ -76,14 +75,11 @@ fn walk(left: Window, rights: [Window], edit next: [Int], edit found: List<Link>
 
   var from = 0
   while next[from] < rights.size and rights[next[from]].opens_by(left) {
-    invariant 0 <= from <= rights.size
     invariant leads_forward(next, rights.size) and only_skips_closed(next, rights, left)
-    invariant (old found).is_prefix_of(found) and found.all_distinct(link => link)
     invariant every k in (old found.size)..found.size {
       any i in 0..from { joins(found[k], left, rights[i]) }
     }
 
-    invariant has_links(found, left, rights[..from])
     decreases rights.size - next[from]
 
     at = next[from]

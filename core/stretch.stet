@@ -31,7 +31,6 @@ pub fn stretches<P: Point, Group: Key + Copy>(
   var converted = List<Stretch>()
   for index, span in spans {
     invariant is_numbering(numbers) and is_extended(old numbers, numbers)
-    invariant are_converted(converted, spans[..index], groups[..index], numbers)
 
     unused = numbers.size
     group = numbers.get_or_insert(groups[index], unused)

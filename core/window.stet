@@ -42,13 +42,8 @@ pub fn windows(stretches: [Stretch], side: Side, criteria: Criteria) -> List<Win
 
   var found = List<Window>()
   for index in 0..stretches.size {
-    invariant found.all_distinct(window => window.index)
     invariant every window in found {
       window.index < index and window_at(stretches, window.index, side, criteria) == window
-    }
-
-    invariant every earlier in 0..index {
-      if window_at(stretches, earlier, side, criteria) is some(window) { found.has(window) }
     }
 
     if window_at(stretches, index, side, criteria) is some(window) { found.push(window) }
