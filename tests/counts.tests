@@ -1,6 +1,6 @@
 import spanjoin { NegativeMinimum }
 import ./model {
-  Item, Sketch, every_rule, item, items_of, long_lists, plain_pairs, read_items, small_spans,
+  Item, Sketch, every_rule, item, items_of, long_lists, plain_counts, read_items, small_spans,
 }
 
 test "each item gets a count, even if it has no matches" {
@@ -15,9 +15,8 @@ test "each item gets a count, even if it has no matches" {
 fn agrees_with_model(lefts: [Item], rights: [Item]) {
   for rule in every_rule {
     for touching in [false, true] {
-      var expected = List.filled(lefts.size, 0)
-      for pair in plain_pairs(lefts, rights, rule, touching) { expected[pair.left] += 1 }
-      expect read_items(lefts).counts(read_items(rights), rule, touching) == expected
+      expect read_items(lefts).counts(read_items(rights), rule, touching)
+        == plain_counts(lefts, rights, rule, touching)
     }
   }
 }

@@ -1,5 +1,5 @@
 import spanjoin { Coverage, Span, spans }
-import ./model { Item, Sketch, item, items_of, long_lists, read_items, small_spans }
+import ./model { Item, Sketch, item, items_of, long_lists, plain_coverage, read_items, small_spans }
 
 fn span(start: Int, end: Int) -> Span<Int> { Span { start, end } }
 
@@ -32,30 +32,6 @@ test "pieces are in the caller's own type" {
   shifts = spans([noon], start => start, start => start + 8h)
   outages = spans([noon - 1h], start => start, start => start + 3h)
   expect shifts.coverage(outages)[0].uncovered == [Span { start: noon + 2h, end: noon + 8h }]
-}
-
-// Cuts the span at every start and end, asks every right item about each part, and joins
-// neighboring parts that got the same answer.
-fn plain_coverage(left: Item, rights: [Item]) -> Coverage<Int> {
-  var cuts: List<Int> = [left.start, left.end]
-  for right in rights { cuts.extend([right.start, right.end]) }
-  cuts.retain(at => left.start <= at <= left.end)
-  cuts.sort()
-  cuts.dedup()
-
-  var pieces = Coverage<Int> {}
-  for i in 1..cuts.size {
-    (start, end) = (cuts[i - 1], cuts[i])
-    is_covered = rights.any(right => right.group == left.group and right.start <= start < right.end)
-    edit kind = if is_covered { pieces.covered } else { pieces.uncovered }
-    if edit kind.last() is some(last) and last.end == start {
-      last.end = end
-    } else {
-      kind.push(span(start, end))
-    }
-  }
-
-  pieces
 }
 
 fn agrees_with_model(lefts: [Item], rights: [Item]) {

@@ -1,7 +1,6 @@
 import spanjoin { NegativeMinimum, Pair, Rule, Span }
 import ./model {
-  Item, Sketch, every_rule, exact_length, item, items_of, long_lists, plain_pairs, read_items,
-  small_spans,
+  Item, Sketch, every_rule, item, items_of, long_lists, plain_largest, read_items, small_spans,
 }
 
 test "each item gets the pair that shares the most, or none" {
@@ -34,17 +33,8 @@ test "only a match can win" {
 fn agrees_with_model(lefts: [Item], rights: [Item]) {
   for rule in every_rule {
     for touching in [false, true] {
-      var expected = List<Pair<Int>?>.filled(lefts.size, none)
-      for pair in plain_pairs(lefts, rights, rule, touching) {
-        if expected[pair.left] is some(best)
-            and exact_length(best.shared) >= exact_length(pair.shared) {
-          continue
-        }
-
-        expected[pair.left] = pair
-      }
-
-      expect read_items(lefts).largest_overlaps(read_items(rights), rule, touching) == expected
+      expect read_items(lefts).largest_overlaps(read_items(rights), rule, touching)
+        == plain_largest(lefts, rights, rule, touching)
     }
   }
 }

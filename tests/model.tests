@@ -2,7 +2,7 @@
 // specification, and must not call the package's algorithms.
 
 import random
-import spanjoin { Pair, Rule, Span, Spans, grouped_spans }
+import spanjoin { Coverage, Pair, Rule, Span, Spans, grouped_spans }
 
 pub data Item { start: Int, end: Int, group: Int = 0 }
 
@@ -39,7 +39,55 @@ pub fn plain_pairs(
   pairs
 }
 
-pub fn exact_length(span: Span<Int>) -> i128 { i128(span.end) - i128(span.start) }
+pub fn plain_counts(lefts: [Item], rights: [Item], rule: Rule<Int>, touching: Bool) -> List<Int> {
+  var counts = List.filled(lefts.size, 0)
+  for pair in plain_pairs(lefts, rights, rule, touching) { counts[pair.left] += 1 }
+  counts
+}
+
+pub fn plain_largest(
+  lefts: [Item],
+  rights: [Item],
+  rule: Rule<Int>,
+  touching: Bool,
+) -> List<Pair<Int>?> {
+  var largest = List<Pair<Int>?>.filled(lefts.size, none)
+  for pair in plain_pairs(lefts, rights, rule, touching) {
+    if largest[pair.left] is some(best) and exact_length(best.shared) >= exact_length(pair.shared) {
+      continue
+    }
+
+    largest[pair.left] = pair
+  }
+
+  largest
+}
+
+// Cuts the span at every start and end, asks every right item about each part, and joins
+// neighboring parts that got the same answer.
+pub fn plain_coverage(left: Item, rights: [Item]) -> Coverage<Int> {
+  var cuts: List<Int> = [left.start, left.end]
+  for right in rights { cuts.extend([right.start, right.end]) }
+  cuts.retain(at => left.start <= at <= left.end)
+  cuts.sort()
+  cuts.dedup()
+
+  var pieces = Coverage<Int> {}
+  for i in 1..cuts.size {
+    (start, end) = (cuts[i - 1], cuts[i])
+    is_covered = rights.any(right => right.group == left.group and right.start <= start < right.end)
+    edit kind = if is_covered { pieces.covered } else { pieces.uncovered }
+    if edit kind.last() is some(last) and last.end == start {
+      last.end = end
+    } else {
+      kind.push(Span { start, end })
+    }
+  }
+
+  pieces
+}
+
+fn exact_length(span: Span<Int>) -> i128 { i128(span.end) - i128(span.start) }
 
 pub const every_rule: List<Rule<Int>> = [
   :overlaps,
@@ -52,27 +100,19 @@ pub const every_rule: List<Rule<Int>> = [
   :shares_at_least(Int.max_value()),
 ]
 
-// There are few points, so that ties, touches and instants are common. They include both ends of
-// Int's range.
-const points: List<Int> = [
-  Int.min_value(),
-  Int.min_value() + 1,
-  -2,
-  -1,
-  0,
-  1,
-  2,
-  5,
-  Int.max_value() - 1,
-  Int.max_value(),
-]
-
 pub type PointIndex = u8 where it < 10
 
 // What a test generates in place of an Item.
 pub data Sketch { one_end: PointIndex, other_end: PointIndex, is_second_group: Bool }
 
-pub fn items_of(sketches: [Sketch]) -> List<Item> {
+// There are few points, so that ties, touches and instants are common. They include both ends of
+// the range.
+pub fn items_of(
+  sketches: [Sketch],
+  least: Int = Int.min_value(),
+  greatest: Int = Int.max_value(),
+) -> List<Item> {
+  points = [least, least + 1, -2, -1, 0, 1, 2, 5, greatest - 1, greatest]
   sketches.map(sketch => {
     (a, b) = (points[sketch.one_end], points[sketch.other_end])
     item(min(a, b), max(a, b), Int(sketch.is_second_group))

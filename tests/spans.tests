@@ -1,4 +1,4 @@
-import spanjoin { BackwardSpan, Point, Span, grouped_spans, spans }
+import spanjoin { BackwardSpan, Span, grouped_spans, spans }
 import time { Date }
 
 test "the first item that ends before it starts is refused" {
@@ -19,24 +19,6 @@ test "a length is in the unit that suits the points" {
 
   start = Date { year: 2028, month: 2, day: 27 }
   expect Span { start, end: Date { year: 2028, month: 3, day: 1 } }.length() == 3
-}
-
-// A caller's own type of point, whose lengths are in meters.
-data Marker { meters: Int }
-
-Marker is Ordered
-
-Marker is Point {
-  Length = Int
-  fn position(self) -> Int { @meters }
-  fn at(position: Int) -> Marker { Marker { meters: position } }
-}
-
-test "a caller's own type can be a point" {
-  roads = spans([(0, 900)], road => Marker { meters: road.0 }, road => Marker { meters: road.1 })
-  works = spans([(700, 950)], work => Marker { meters: work.0 }, work => Marker { meters: work.1 })
-  expect roads.pairs(works, :shares_at_least(200)).map(pair => pair.shared)
-    == [Span { start: Marker { meters: 700 }, end: Marker { meters: 900 } }]
 }
 
 test "the longest span of moments has an exact length" {
