@@ -2,7 +2,7 @@
 // here to make those calls, with each type of point that the package supports.
 
 import time { Date }
-import ./spanjoin { Point, Rule, grouped_spans, spans }
+import ./spanjoin { Point, Rule, Span, grouped_spans, spans }
 
 pub data Item<P: Point, Group> { start: P, end: P, group: Group }
 
@@ -11,6 +11,7 @@ pub data Inputs<P: Point, Group> {
   rights: List<Item<P, Group>>,
   rule: Rule<P.Length>,
   touching: Bool,
+  span: Span<P>,
 }
 
 fn make_calls<P: Point, Group: Key + Copy>(inputs: Inputs<P, Group>) {
@@ -19,6 +20,7 @@ fn make_calls<P: Point, Group: Key + Copy>(inputs: Inputs<P, Group>) {
   right = grouped_spans(inputs.rights, item => item.start, item => item.end, item => item.group)
   _ = left.coverage(right)
   _ = left.pairs(right, inputs.rule, inputs.touching)
+  _ = inputs.span.length()
 }
 
 pub fn with_ints(inputs: Inputs<Int, ()>) { make_calls(inputs) }

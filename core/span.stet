@@ -51,7 +51,11 @@ pub Date is Point {
 pub data Span<P: Point> { start: P, end: P }
 
 // Panics if the length doesn't fit its type, as for a span from -1 to the greatest Int.
-pub fn Span.length(self) -> P.Length { P.Length.at(@end.position() - @start.position()) }
+pub fn Span.length(self) -> P.Length {
+  claim result.position() == @end.position() - @start.position()
+
+  P.Length.at(@end.position() - @start.position())
+}
 
 pub spec fn Span.holds(self, position: Int) -> Bool {
   @start.position() <= position < @end.position()

@@ -1,4 +1,6 @@
-import spanjoin { BackwardSpan, Span, grouped_spans, spans }
+import sim
+import spanjoin { BackwardSpan, Point, Span, grouped_spans, spans }
+import tasks
 import time { Date }
 
 test "the first item that ends before it starts is refused" {
@@ -26,4 +28,27 @@ test "the longest span of moments has an exact length" {
   latest = Moment.checked_from_micros(1 << 59) else panic("it's in range")
   always = spans([0], _ => earliest, _ => latest)
   expect always.pairs(always).map(pair => pair.shared.length().micros()) == [1 << 60]
+}
+
+// Returns none if `length()` panics.
+fn try_length<P: Point>(start: P, end: P) -> P.Length? {
+  tasks.isolated(() => Span { start, end }.length()) catch tasks.StopReport(report) {
+    expect report.reason == :panic
+    return none
+  }
+}
+
+test "a length that's too great for an Int panics, and one that just fits doesn't" {
+  sim.allow_panics(2)
+  expect try_length(0, Int.max_value()) == Int.max_value()
+  expect try_length(-1, Int.max_value()) is none
+  expect try_length(Int.min_value(), Int.max_value()) is none
+}
+
+test "a length that's too great for a Duration panics, and one that just fits doesn't" {
+  sim.allow_panics(2)
+  longest = Duration.checked_from_micros(1 << 60) else panic("it's in range")
+  expect try_length(0s, longest) == longest
+  expect try_length(-1us, longest) is none
+  expect try_length(-longest, longest) is none
 }
