@@ -1,8 +1,9 @@
 // Joins large lists, checks the answers and prints the times. The argument is how many items each
 // list has. Where every span overlaps every other, a call that visited those pairs wouldn't finish.
+// No time is checked here, since tests/speed.tests limits each call's steps.
 
 import random
-import spanjoin { Spans, grouped_spans }
+import spanjoin { Rule, Spans, grouped_spans }
 
 const default_size = 200_000
 
@@ -16,7 +17,7 @@ fn read_items(items: [Item]) -> Spans<Int, Int> {
 fn timed<T, E>(label: Str, work: fn() -> T fails E) -> T fails E {
   started = Clock.monotonic()
   answer = work()
-  Console.print("  {label.pad_end(32)} {(Clock.monotonic() - started).ms()} ms")
+  Console.print("  {label.pad_end(44)} {(Clock.monotonic() - started).ms()} ms")
   answer
 }
 
@@ -75,6 +76,38 @@ fn crowded(size: Size) {
   verify(close.size == 3 * size - 2, ":shares_at_least")
 }
 
+// Each span is inside all the earlier ones, so every rule has a great many matches.
+fn nested(size: Size) {
+  Console.print("Each span is inside the one before:")
+  all = read_items(List.filled_by(size, start => Item { start, end: 2 * size - start }))
+  summarize(all, :contains, left => size - left, left => left)
+  summarize(all, :within, left => left + 1, _ => 0)
+
+  // The second half are too short to match.
+  last = size / 2
+  summarize(
+    all,
+    :shares_at_least(2 * (size - last)),
+    left => if left <= last { last + 1 } else { 0 },
+    left => if left <= last { 0 } else { none },
+  )
+}
+
+// Joins a list to itself, and checks each item's count and the index of its largest overlap.
+fn summarize(
+  all: Spans<Int, Int>,
+  rule: Rule<Int>,
+  count_of: fn(Int) -> Int,
+  winner_of: fn(Int) -> Int?,
+) {
+  counts = timed("counts, {rule}", () => all.counts(all, rule))
+  largest = timed("largest_overlaps, {rule}", () => all.largest_overlaps(all, rule))
+  for left, count in counts {
+    verify(count == count_of(left), "a count under {rule}")
+    verify(largest[left]?.right == winner_of(left), "a largest overlap under {rule}")
+  }
+}
+
 fn main() {
   size = match Env.args() {
     [] => default_size
@@ -85,4 +118,5 @@ fn main() {
   scattered(size, 1)
   scattered(size, size / 10)
   crowded(size)
+  nested(size)
 }
