@@ -6,14 +6,15 @@
 
 import ./rule { Criteria, is_match }
 import ./stretch { Stretch }
-import ./summary { Scored, best_matches, better }
+import ./summary { best_matches }
+import ./tally { Best, Scored, better }
 
 // For each left item, the first match that shares the most with it. Its score is that length.
 pub fn overlaps(lefts: [Stretch], rights: [Stretch], criteria: Criteria) -> List<Scored?> {
   var winners = List<Scored?>.filled(lefts.size, none)
   for way in ways_to_match(criteria) {
     for left, finalist in finalists(lefts, rights, way, criteria.touching) {
-      index = finalist?.index else continue
+      index = finalist.item?.index else continue
       if not is_match(lefts[left], rights[index], criteria) { continue }
 
       score = lefts[left].shared_with(rights[index]).length()
@@ -36,7 +37,7 @@ fn ways_to_match(criteria: Criteria) -> List<Way> {
 }
 
 // For each left item, the right one that shares the most of those that lie this way.
-fn finalists(lefts: [Stretch], rights: [Stretch], way: Way, touching: Bool) -> List<Scored?> {
+fn finalists(lefts: [Stretch], rights: [Stretch], way: Way, touching: Bool) -> List<Best> {
   holds_instant = Criteria { rule: :within, touching: true }
   match way {
     // These all share the whole of the left span, so they tie.

@@ -4,31 +4,14 @@
 import ./prefix_tree { PrefixTree }
 import ./rule { Criteria }
 import ./stretch { Stretch }
+import ./tally { Best, Scored, Tally }
 import ./window { Window, windows }
 
 // The number of matches that each left item has.
 pub fn counts(lefts: [Stretch], rights: [Stretch], criteria: Criteria) -> List<Int> {
   var totals = List.filled(lefts.size, 0)
-  summarize(
-    windows(lefts, :left, criteria),
-    windows(rights, :right, criteria),
-    edit totals,
-    0,
-    _ => 1,
-    (a, b) => a + b,
-  )
-
+  summarize(windows(lefts, :left, criteria), windows(rights, :right, criteria), edit totals, _ => 1)
   totals
-}
-
-// A right item, and how good it is.
-pub data Scored { index: Size, score: i128 }
-
-// The one with the higher score, or if they tie, the one that's first in its list.
-pub fn better(a: Scored?, b: Scored?) -> Scored? {
-  first = a else return b
-  second = b else return a
-  if (first.score, second.index) > (second.score, first.index) { a } else { b }
 }
 
 // The match with the highest score that each left item has, if it has any.
@@ -37,15 +20,13 @@ pub fn best_matches(
   rights: [Stretch],
   criteria: Criteria,
   score_of: fn(Stretch) -> i128,
-) -> List<Scored?> {
-  var best = List<Scored?>.filled(lefts.size, none)
-  summarize<Scored?>(
+) -> List<Best> {
+  var best = List.filled(lefts.size, Best.empty())
+  summarize(
     windows(lefts, :left, criteria),
     windows(rights, :right, criteria),
     edit best,
-    none,
-    index => Scored { index, score: score_of(rights[index]) },
-    better,
+    index => Best { item: Scored { index, score: score_of(rights[index]) } },
   )
 
   best
@@ -56,26 +37,24 @@ pub fn best_matches(
 // Both lists are in order of low edge, and the sweep runs backward. A right window's value goes
 // into the tree once the sweep has got back to its high edge, at its place in `rights`. A left
 // window's matches are then the values at the front of the tree, as far as its own high edge.
-fn summarize<T: Plain>(
+fn summarize<T: Tally>(
   lefts: [Window],
   rights: [Window],
   edit summaries: [T],
-  empty: T,
   value_of: fn(Size) -> T,
-  combine: fn(T, T) -> T,
 ) {
   var waiting = List.filled_by(rights.size, at => at)
   waiting.sort_by_int(at => rights[at].high)
   waiting.sort_by_int(at => rights[at].group)
 
-  var tree = PrefixTree<T>.new(rights.size, empty)
+  var tree = PrefixTree<T>.new(rights.size)
   for left in reverse lefts {
     while waiting.last() is some(at) and left.opens_by(rights[at]) {
-      tree.add(at, value_of(rights[at].index), combine)
+      tree.add(at, value_of(rights[at].index))
       _ = waiting.pop()
     }
 
     reached = rights.partition_point(right => right.opens_by(left))
-    summaries[left.index] = tree.before(reached, combine)
+    summaries[left.index] = tree.before(reached)
   }
 }
