@@ -5,12 +5,13 @@ import ./prefix_tree { PrefixTree }
 import ./rule { Criteria }
 import ./stretch { Stretch }
 import ./tally { Best, Scored, Tally }
-import ./window { Window, windows }
+import ./window { Window, are_in_order, windows }
 
 // The number of matches that each left item has.
 pub fn counts(lefts: [Stretch], rights: [Stretch], criteria: Criteria) -> List<Int> {
   var totals = List.filled(lefts.size, 0)
-  summarize(windows(lefts, :left, criteria), windows(rights, :right, criteria), edit totals, _ => 1)
+  ones = List.filled(rights.size, 1)
+  summarize(windows(lefts, :left, criteria), windows(rights, :right, criteria), ones, edit totals)
   totals
 }
 
@@ -22,13 +23,11 @@ pub fn best_matches(
   score_of: fn(Stretch) -> i128,
 ) -> List<Best> {
   var best = List.filled(lefts.size, Best.empty())
-  summarize(
-    windows(lefts, :left, criteria),
-    windows(rights, :right, criteria),
-    edit best,
-    index => Best { item: Scored { index, score: score_of(rights[index]) } },
-  )
+  scores = List.filled_by(rights.size, index => Best {
+    item: Scored { index, score: score_of(rights[index]) },
+  })
 
+  summarize(windows(lefts, :left, criteria), windows(rights, :right, criteria), scores, edit best)
   best
 }
 
@@ -37,24 +36,87 @@ pub fn best_matches(
 // Both lists are in order of low edge, and the sweep runs backward. A right window's value goes
 // into the tree once the sweep has got back to its high edge, at its place in `rights`. A left
 // window's matches are then the values at the front of the tree, as far as its own high edge.
-fn summarize<T: Tally>(
-  lefts: [Window],
-  rights: [Window],
-  edit summaries: [T],
-  value_of: fn(Size) -> T,
-) {
-  var waiting = List.filled_by(rights.size, at => at)
-  waiting.sort_by_int(at => rights[at].high)
-  waiting.sort_by_int(at => rights[at].group)
+fn summarize<T: Tally>(lefts: [Window], rights: [Window], values: [T], edit summaries: [T]) {
+  proved require are_in_order(lefts), lefts.all_distinct(window => window.index)
+  proved require are_in_order(rights), every left in lefts { left.index < summaries.size }
+  proved require every right in rights { right.index < values.size }
+  proved require every value in values { value.is_tally_of([value]) }
+  claim summaries.size == old summaries.size
+  claim every left in lefts {
+    summaries[left.index].is_tally_of(met_by(left, rights, values))
+  }
 
+  claim every index in 0..summaries.size {
+    identical(summaries[index], (old summaries)[index]) or any left in lefts { left.index == index }
+  }
+
+  var waiting = by_high_edge(rights)
   var tree = PrefixTree<T>.new(rights.size)
-  for left in reverse lefts {
+  for done, left in reverse lefts {
+    invariant is_queue(waiting, rights) and holds_the_rest(tree.slots, waiting, rights, values)
+    invariant every at in 0..rights.size {
+      waiting.has(at) or every earlier in lefts[..done] { earlier.opens_by(rights[at]) }
+    }
+
+    invariant every later in lefts[done..] {
+      summaries[later.index].is_tally_of(met_by(later, rights, values))
+    }
+
     while waiting.last() is some(at) and left.opens_by(rights[at]) {
-      tree.add(at, value_of(rights[at].index))
+      invariant is_queue(waiting, rights) and holds_the_rest(tree.slots, waiting, rights, values)
+      invariant every k in 0..rights.size { waiting.has(k) or left.opens_by(rights[k]) }
+
+      tree.fill(at, values[rights[at].index])
       _ = waiting.pop()
     }
 
+    prove every k in 0..rights.size { waiting.has(k) != left.opens_by(rights[k]) }
     reached = rights.partition_point(right => right.opens_by(left))
+    prove every k in 0..rights.size { (k < reached) == rights[k].opens_by(left) }
+    prove identical(tree.slots[..reached], met_by(left, rights, values)[..reached])
+    prove every value in met_by(left, rights, values)[reached..] { identical(value, T.empty()) }
     summaries[left.index] = tree.before(reached)
+    prove summaries[left.index].is_tally_of(met_by(left, rights, values))
   }
+}
+
+// The places of the windows in their list, in order of group and then high edge.
+fn by_high_edge(all: [Window]) -> List<Size> {
+  claim is_queue(result, all) and every at in 0..all.size { result.has(at) }
+
+  var places = List<Size>.filled_by(all.size, at => at)
+  places.sort_by_int(at => all[at].high)
+  places.sort_by_int(at => all[at].group)
+  places
+}
+
+// The places are in order of high edge, and none is there twice.
+spec fn is_queue(places: [Size], all: [Window]) -> Bool {
+  (every at in places { at < all.size }) and every j in 0..places.size {
+    every i in 0..j {
+      (a, b) = (all[places[i]], all[places[j]])
+      places[i] != places[j] and (a.group, a.high) <= (b.group, b.high)
+    }
+  }
+}
+
+// Each slot has its value, unless that's still waiting.
+spec fn holds_the_rest<T: Tally>(
+  slots: [T],
+  waiting: [Size],
+  rights: [Window],
+  values: [T],
+) -> Bool {
+  slots.size == rights.size and every at, right in rights {
+    identical(slots[at], if waiting.has(at) { T.empty() } else { value_of(right, values) })
+  }
+}
+
+// The right windows' values, with an empty one for each window that `left` doesn't meet.
+spec fn met_by<T: Tally>(left: Window, rights: [Window], values: [T]) -> List<T> {
+  rights.map(right => if left.meets(right) { value_of(right, values) } else { T.empty() })
+}
+
+spec fn value_of<T: Tally>(right: Window, values: [T]) -> T {
+  if right.index < values.size { values[right.index] } else { T.empty() }
 }
