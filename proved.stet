@@ -20,6 +20,7 @@ fn make_calls<P: Point, Group: Key + Copy>(inputs: Inputs<P, Group>) {
   right = grouped_spans(inputs.rights, item => item.start, item => item.end, item => item.group)
   _ = left.coverage(right)
   _ = left.pairs(right, inputs.rule, inputs.touching)
+  _ = left.counts(right, inputs.rule, inputs.touching)
   _ = inputs.span.length()
 }
 

@@ -138,6 +138,15 @@ pub fn Spans.counts<P: Point, Group: Key + Copy>(
   rule: Rule<P.Length> = :overlaps,
   touching: Bool = false,
 ) -> List<Int> fails NegativeMinimum {
+  claim fails == (rule is :shares_at_least(minimum) and minimum.position() < 0)
+
+  // Each item's count is the number of its matches.
+  claim if succeeds {
+    result.size == @spans.size and every i, count in result {
+      count == range_list(0, right.spans.size).count(j => @matches(i, right, j, rule, touching))
+    }
+  }
+
   wanted = criteria(rule, touching)
   (lefts, rights) = line_up(self, right)
   summary.counts(lefts, rights, wanted)

@@ -1,17 +1,36 @@
 // Works out something about each item's matches without visiting them, so the time doesn't depend
 // on how many there are.
 
+import ./counting { one_for_each }
 import ./prefix_tree { PrefixTree }
-import ./rule { Criteria }
+import ./rule { Criteria, matches }
 import ./stretch { Stretch }
 import ./tally { Best, Scored, Tally }
 import ./window { Window, are_in_order, windows }
 
 // The number of matches that each left item has.
 pub fn counts(lefts: [Stretch], rights: [Stretch], criteria: Criteria) -> List<Int> {
+  claim result.size == lefts.size
+  claim every index, left in lefts {
+    result[index] == rights.count(right => matches(left, right, criteria))
+  }
+
+  (left_windows, right_windows) =
+    (windows(lefts, :left, criteria), windows(rights, :right, criteria))
   var totals = List.filled(lefts.size, 0)
   ones = List.filled(rights.size, 1)
-  summarize(windows(lefts, :left, criteria), windows(rights, :right, criteria), ones, edit totals)
+  summarize(left_windows, right_windows, ones, edit totals)
+  prove every left in left_windows {
+    totals[left.index] == rights.count(right => matches(lefts[left.index], right, criteria))
+  } by {
+    met = right_windows.filter(right => left.meets(right))
+    prove totals[left.index] == met.size
+    one_for_each(
+      met.map(right => Int(right.index)),
+      rights.map(right => matches(lefts[left.index], right, criteria)),
+    )
+  }
+
   totals
 }
 
