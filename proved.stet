@@ -21,6 +21,7 @@ fn make_calls<P: Point, Group: Key + Copy>(inputs: Inputs<P, Group>) {
   _ = left.coverage(right)
   _ = left.pairs(right, inputs.rule, inputs.touching)
   _ = left.counts(right, inputs.rule, inputs.touching)
+  _ = left.largest_overlaps(right, inputs.rule, inputs.touching)
   _ = inputs.span.length()
 }
 

@@ -161,6 +161,36 @@ pub fn Spans.largest_overlaps<P: Point, Group: Key + Copy>(
   rule: Rule<P.Length> = :overlaps,
   touching: Bool = false,
 ) -> List<Pair<P>?> fails NegativeMinimum {
+  claim fails == (rule is :shares_at_least(minimum) and minimum.position() < 0)
+  claim if succeeds { result.size == @spans.size }
+
+  // What an item gets is one of its own matches, with all that their spans share.
+  claim if succeeds {
+    every i, found in result {
+      if found is some(best) {
+        best.left == i
+          and @matches(i, right, best.right, rule, touching)
+          and @has_shared_stretch(best, right)
+      }
+    }
+  }
+
+  // An item that has a match gets one, and no other shares more, or as much with a lower index.
+  claim if succeeds {
+    every i, found in result {
+      every j in 0..right.spans.size {
+        if @matches(i, right, j, rule, touching) {
+          (a, b) = (@spans[i], right.spans[j])
+          length =
+            min(a.end.position(), b.end.position()) - max(a.start.position(), b.start.position())
+          found is some(best)
+            and (best.shared.steps() > length
+              or (best.shared.steps() == length and best.right <= j))
+        }
+      }
+    }
+  }
+
   wanted = criteria(rule, touching)
   (lefts, rights) = line_up(self, right)
   winners = largest.overlaps(lefts, rights, wanted)

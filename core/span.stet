@@ -60,3 +60,6 @@ pub fn Span.length(self) -> P.Length {
 pub spec fn Span.holds(self, position: Int) -> Bool {
   @start.position() <= position < @end.position()
 }
+
+// The span's length in steps, however long it is.
+pub spec fn Span.steps(self) -> Int { @end.position() - @start.position() }

@@ -5,7 +5,7 @@ import ./counting { one_for_each }
 import ./prefix_tree { PrefixTree }
 import ./rule { Criteria, matches }
 import ./stretch { Stretch }
-import ./tally { Best, Scored, Tally }
+import ./tally { Best, Scored, Tally, is_as_good }
 import ./window { Window, are_in_order, windows }
 
 // The number of matches that each left item has.
@@ -41,6 +41,23 @@ pub fn best_matches(
   criteria: Criteria,
   score_of: fn(Stretch) -> i128,
 ) -> List<Best> {
+  claim result.size == lefts.size
+  claim every i, left in lefts {
+    if result[i].item is some(best) {
+      best.index < rights.size
+        and matches(left, rights[best.index], criteria)
+        and best.score == score_of(rights[best.index])
+    }
+  }
+
+  claim every i, left in lefts {
+    every index, right in rights {
+      if matches(left, right, criteria) {
+        is_as_good(result[i].item, Scored { index, score: score_of(right) })
+      }
+    }
+  }
+
   var best = List.filled(lefts.size, Best.empty())
   scores = List.filled_by(rights.size, index => Best {
     item: Scored { index, score: score_of(rights[index]) },
