@@ -1,8 +1,10 @@
-// A generic function's claims are proved for the types that it's called with. This file is only
-// here to make those calls, with each type of point that the package supports.
+// A generic function's claims are proved for the types that it's called with. This file makes
+// those calls, with each type of point that the package supports, and has the claims that compare
+// one call with another.
 
 import time { Date }
-import ./spanjoin { Point, Rule, Span, grouped_spans, spans }
+import ./core/counting { one_for_each }
+import ./spanjoin { NegativeMinimum, Pair, Point, Rule, Span, Spans, grouped_spans, spans }
 
 pub data Item<P: Point, Group> { start: P, end: P, group: Group }
 
@@ -19,10 +21,64 @@ fn make_calls<P: Point, Group: Key + Copy>(inputs: Inputs<P, Group>) {
   left = grouped_spans(inputs.lefts, item => item.start, item => item.end, item => item.group)
   right = grouped_spans(inputs.rights, item => item.start, item => item.end, item => item.group)
   _ = left.coverage(right)
-  _ = left.pairs(right, inputs.rule, inputs.touching)
-  _ = left.counts(right, inputs.rule, inputs.touching)
-  _ = left.largest_overlaps(right, inputs.rule, inputs.touching)
+  _ = join_three_ways(left, right, inputs.rule, inputs.touching)
   _ = inputs.span.length()
+}
+
+data Answers<P: Point> { pairs: List<Pair<P>>, counts: List<Int>, largest: List<Pair<P>?> }
+
+// An item's count and its largest overlap agree with its pairs. These claims only compare the
+// answers, so they'd hold even if the rules for matching were written down wrongly.
+fn join_three_ways<P: Point, Group: Key + Copy>(
+  left: Spans<P, Group>,
+  right: Spans<P, Group>,
+  rule: Rule<P.Length>,
+  touching: Bool,
+) -> Answers<P> fails NegativeMinimum {
+  claim if succeeds {
+    every i, count in result.counts { count == result.pairs.count(pair => pair.left == i) }
+  }
+
+  claim if succeeds {
+    every i, found in result.largest {
+      if found is some(best) { best.left == i and result.pairs.has(best) }
+    }
+  }
+
+  claim if succeeds {
+    every pair in result.pairs {
+      pair.left < result.counts.size
+        and result.largest.get(pair.left) is some(some(best))
+        and (best.shared.steps(), pair.right) >= (pair.shared.steps(), best.right)
+    }
+  }
+
+  pairs = left.pairs(right, rule, touching)
+  counts = left.counts(right, rule, touching)
+  prove every i, count in counts { count == pairs.count(pair => pair.left == i) } by {
+    are_matches =
+      range_list(0, right.item_count()).map(j => left.matches(i, right, j, rule, touching))
+    one_pair_for_each(pairs, i, are_matches)
+  }
+
+  Answers { pairs, counts, largest: left.largest_overlaps(right, rule, touching) }
+}
+
+proof fn one_pair_for_each<P: Point>(pairs: [Pair<P>], left: Int, are_matches: [Bool]) {
+  require pairs.all_distinct(pair => (pair.left, pair.right))
+  require every pair in pairs {
+    if pair.left == left { pair.right < are_matches.size and are_matches[pair.right] }
+  }
+
+  require every right, is_match in are_matches {
+    if is_match {
+      any pair in pairs { pair.left == left and pair.right == right }
+    }
+  }
+
+  claim pairs.count(pair => pair.left == left) == are_matches.count(is_match => is_match)
+
+  one_for_each(pairs.filter(pair => pair.left == left).map(pair => Int(pair.right)), are_matches)
 }
 
 pub fn with_ints(inputs: Inputs<Int, ()>) { make_calls(inputs) }

@@ -265,6 +265,8 @@ fn pair<P: Point>(lefts: [Stretch], rights: [Stretch], left: Size, right: Size) 
 
 // The claims above are written in terms of these definitions, which are never compiled.
 
+pub spec fn Spans.item_count<P: Point, Group>(self) -> Int { @spans.size }
+
 // Whether item `i` of this list and item `j` of `right` exist, and match.
 pub spec fn Spans.matches<P: Point, Group: Key>(
   self,
