@@ -44,6 +44,8 @@ pub data Pair<P: Point> { left: Size, right: Size, shared: Span<P> }
 // Reads the spans of items that have no groups. The items can be in any order.
 pub fn spans<Item, P: Point>(items: [Item], start: fn(Item) -> P, end: fn(Item) -> P) -> Spans<P>
     fails BackwardSpan {
+  claim never panics
+  claim terminates
   claim fails == items.any(item => end(item) < start(item))
   claim if succeeds {
     result.spans == items.map(item => Span { start: start(item), end: end(item) })
@@ -59,6 +61,8 @@ pub fn grouped_spans<Item, P: Point, Group: Key + Copy>(
   end: fn(Item) -> P,
   group: fn(Item) -> Group,
 ) -> Spans<P, Group> fails BackwardSpan {
+  claim never panics
+  claim terminates
   claim fails == items.any(item => end(item) < start(item))
   claim if succeeds {
     result.spans == items.map(item => Span { start: start(item), end: end(item) })
@@ -82,6 +86,8 @@ pub fn Spans.pairs<P: Point, Group: Key + Copy>(
   rule: Rule<P.Length> = :overlaps,
   touching: Bool = false,
 ) -> List<Pair<P>> fails NegativeMinimum {
+  claim never panics
+  claim terminates
   claim fails == (rule is :shares_at_least(minimum) and minimum.position() < 0)
 
   // Every pair is a match, and has all that its spans share.
@@ -138,6 +144,8 @@ pub fn Spans.counts<P: Point, Group: Key + Copy>(
   rule: Rule<P.Length> = :overlaps,
   touching: Bool = false,
 ) -> List<Int> fails NegativeMinimum {
+  claim never panics
+  claim terminates
   claim fails == (rule is :shares_at_least(minimum) and minimum.position() < 0)
 
   // Each item's count is the number of its matches.
@@ -161,6 +169,8 @@ pub fn Spans.largest_overlaps<P: Point, Group: Key + Copy>(
   rule: Rule<P.Length> = :overlaps,
   touching: Bool = false,
 ) -> List<Pair<P>?> fails NegativeMinimum {
+  claim never panics
+  claim terminates
   claim fails == (rule is :shares_at_least(minimum) and minimum.position() < 0)
   claim if succeeds { result.size == @spans.size }
 
@@ -206,6 +216,8 @@ pub fn Spans.coverage<P: Point, Group: Key + Copy>(
   self,
   right: Spans<P, Group>,
 ) -> List<Coverage<P>> {
+  claim never panics
+  claim terminates
   claim result.size == @spans.size
 
   // Each position in an item's span is in exactly one piece, which is a covered one if and only if
@@ -246,6 +258,8 @@ fn line_up<P: Point, Group: Key + Copy>(
   left: Spans<P, Group>,
   right: Spans<P, Group>,
 ) -> (List<Stretch>, List<Stretch>) {
+  claim never panics
+  claim terminates
   claim have_same_ends(result.0, left.spans) and have_same_ends(result.1, right.spans)
   claim every i in 0..left.groups.size {
     every j in 0..right.groups.size {

@@ -17,6 +17,8 @@ pub fn coverage<P: Point>(lefts: [Stretch], rights: [Stretch]) -> List<Coverage<
 
 // All that the stretches cover, in order, as blocks with a gap between any two of a group.
 fn merged(stretches: [Stretch]) -> List<Stretch> {
+  claim never panics
+  claim terminates
   claim are_blocks(result)
   claim every group: Size {
     every position: Int {

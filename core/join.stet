@@ -9,6 +9,8 @@ pub data Link { left: Size, right: Size }
 
 // Returns each matching pair once, in order of left index and then right index.
 pub fn links(lefts: [Stretch], rights: [Stretch], criteria: Criteria) -> List<Link> {
+  claim never panics
+  claim terminates
   claim every link in result {
     link.left < lefts.size
       and link.right < rights.size
@@ -39,6 +41,8 @@ pub fn links(lefts: [Stretch], rights: [Stretch], criteria: Criteria) -> List<Li
 fn sweep(lefts: [Window], rights: [Window]) -> List<Link> {
   proved require are_in_order(lefts), lefts.all_distinct(window => window.index)
   proved require are_in_order(rights), rights.all_distinct(window => window.index)
+  claim never panics
+  claim terminates
   claim every link in result { is_among(link, lefts, rights) }
   claim every left in lefts { has_links(result, left, rights) }
   claim result.all_distinct(link => link)
@@ -71,6 +75,7 @@ fn walk(left: Window, rights: [Window], edit next: [Int], edit found: List<Link>
   }
 
   claim has_links(found, left, rights)
+  claim never panics
   claim terminates
 
   var from = 0

@@ -11,6 +11,8 @@ import ./tally { Best, Scored, better, is_as_good }
 
 // For each left item, the first match that shares the most with it. Its score is that length.
 pub fn overlaps(lefts: [Stretch], rights: [Stretch], criteria: Criteria) -> List<Scored?> {
+  claim never panics
+  claim terminates
   claim result.size == lefts.size
   claim every i, left in lefts { is_scored_match(result[i], left, rights, criteria) }
   claim every i, left in lefts {

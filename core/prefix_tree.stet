@@ -19,6 +19,7 @@ pub fn PrefixTree.fill(edit self, slot: Size, value: T) {
   proved require slot < @slots.size and identical(@slots[slot], T.empty())
   proved require value.is_tally_of([value])
   claim identical(@slots, (old @slots).with_item_at(slot, value))
+  claim never panics
   claim terminates
 
   spec filled = @slots.with_item_at(slot, value)
@@ -43,6 +44,7 @@ pub fn PrefixTree.fill(edit self, slot: Size, value: T) {
 pub fn PrefixTree.before(self, end: Size) -> T {
   require end <= @nodes.size
   claim result.is_tally_of(@slots[..end])
+  claim never panics
   claim terminates
 
   var total = T.empty(), rest: Int = end

@@ -77,6 +77,8 @@ fn summarize<T: Tally>(lefts: [Window], rights: [Window], values: [T], edit summ
   proved require are_in_order(rights), every left in lefts { left.index < summaries.size }
   proved require every right in rights { right.index < values.size }
   proved require every value in values { value.is_tally_of([value]) }
+  claim never panics
+  claim terminates
   claim summaries.size == old summaries.size
   claim every left in lefts {
     summaries[left.index].is_tally_of(met_by(left, rights, values))
@@ -118,6 +120,8 @@ fn summarize<T: Tally>(lefts: [Window], rights: [Window], values: [T], edit summ
 
 // The places of the windows in their list, in order of group and then high edge.
 fn by_high_edge(all: [Window]) -> List<Size> {
+  claim never panics
+  claim terminates
   claim is_queue(result, all) and every at in 0..all.size { result.has(at) }
 
   var places = List<Size>.filled_by(all.size, at => at)

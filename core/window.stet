@@ -31,6 +31,8 @@ pub fn window_at(stretches: [Stretch], index: Size, side: Side, criteria: Criter
 
 // The windows of the items that could match something, in order of group and then low edge.
 pub fn windows(stretches: [Stretch], side: Side, criteria: Criteria) -> List<Window> {
+  claim never panics
+  claim terminates
   claim are_in_order(result) and result.all_distinct(window => window.index)
   claim every window in result {
     window.index < stretches.size and window_at(stretches, window.index, side, criteria) == window
