@@ -19,7 +19,7 @@ pub type Coverage<P: Point> = cover.Coverage<P>
 // The span and the group of each item of a list, in the list's order. Make one with `spans` or
 // `grouped_spans`. Results refer to an item by its index in that list.
 pub type Spans<P: Point, Group = ()> { spans: List<Span<P>>, groups: List<Group> }
-  claim @groups.size == @spans.size
+  where groups.size == spans.size
   claim every each in @spans { each.start.position() <= each.end.position() }
 
 // The item at this index ends before it starts.

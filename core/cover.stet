@@ -81,7 +81,7 @@ fn cut<P: Point>(stretch: Stretch, blocks: [Stretch]) -> Coverage<P> {
       }
     }
 
-    decreases stretch.end - from
+    decreases blocks.size - next + Int(from < stretch.end)
 
     if blocks.get(next) is some(block)
         and block.group == stretch.group

@@ -52,6 +52,10 @@ fn sweep(lefts: [Window], rights: [Window]) -> List<Link> {
   // A walk that has got as far as `from` carries on at `next[from]`.
   var next = List.filled_by(rights.size + 1, at => at)
   for done, left in lefts {
+    // This is `leads_forward`, in the form that removes the guards in `walk`.
+    invariant next.size == rights.size + 1
+      and every at in 0..next.size { at <= next[at] <= rights.size }
+
     invariant every link in found { is_among(link, lefts[..done], rights) }
 
     // Low edges only rise, so what closed before an earlier window opened is no use to this one.
@@ -63,8 +67,9 @@ fn sweep(lefts: [Window], rights: [Window]) -> List<Link> {
   found
 }
 
-// Adds the links of one left window.
-fn walk(left: Window, rights: [Window], edit next: [Int], edit found: List<Link>) {
+// Adds the links of one left window. It's inline so that the compiler can see, without the claims,
+// that its indexes are in range and its loop ends.
+inline fn walk(left: Window, rights: [Window], edit next: [Int], edit found: List<Link>) {
   proved require are_in_order(rights), rights.all_distinct(window => window.index)
   proved require leads_forward(next, rights.size), only_skips_closed(next, rights, left)
   proved require found.all_distinct(link => link), every link in found { link.left != left.index }
@@ -80,7 +85,9 @@ fn walk(left: Window, rights: [Window], edit next: [Int], edit found: List<Link>
 
   var from = 0
   while next[from] < rights.size and rights[next[from]].opens_by(left) {
-    invariant leads_forward(next, rights.size) and only_skips_closed(next, rights, left)
+    invariant next.size == rights.size + 1 and 0 <= from <= rights.size
+    invariant every k in 0..next.size { k <= next[k] <= rights.size }
+    invariant only_skips_closed(next, rights, left)
     invariant every k in (old found.size)..found.size {
       any i in 0..from { joins(found[k], left, rights[i]) }
     }

@@ -3,11 +3,15 @@
 
 import ./tally { Tally }
 
-pub type PrefixTree<T: Tally> { nodes: List<T>, pub readonly slots: ProofOnly<List<T>> }
+pub type PrefixTree<T: Tally> {
+  pub readonly nodes: List<T>,
+  pub readonly slots: ProofOnly<List<T>>,
+}
   claim @slots.size == @nodes.size
   claim every at in 0..@nodes.size { holds_its_slots(@nodes[at], at, @slots) }
 
 pub fn PrefixTree.new(size: Size) -> PrefixTree<T> {
+  claim result.nodes.size == size
   claim result.slots.size == size and every slot in result.slots { identical(slot, T.empty()) }
 
   nodes = List.filled(size, T.empty())

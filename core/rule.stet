@@ -87,6 +87,7 @@ pub fn edges(stretch: Stretch, side: Side, criteria: Criteria) -> Edges? {
 // Whether two items match, by the comparisons that the sweeps make.
 pub fn is_match(left: Stretch, right: Stretch, criteria: Criteria) -> Bool {
   claim result == matches(left, right, criteria)
+  claim if result { left.start <= right.end and right.start <= left.end }
 
   a = edges(left, :left, criteria) else return false
   b = edges(right, :right, criteria) else return false

@@ -54,7 +54,8 @@ pub data Span<P: Point> { start: P, end: P }
 pub fn Span.length(self) -> P.Length {
   claim result.position() == @end.position() - @start.position()
 
-  P.Length.at(@end.position() - @start.position())
+  steps = @end.position().checked_sub(@start.position()) else panic("the length is too great")
+  P.Length.at(steps)
 }
 
 pub spec fn Span.holds(self, position: Int) -> Bool {
