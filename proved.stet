@@ -23,6 +23,16 @@ fn make_calls<P: Point, Group: Key + Copy>(inputs: Inputs<P, Group>) {
   _ = left.coverage(right)
   _ = join_three_ways(left, right, inputs.rule, inputs.touching)
   _ = inputs.span.length()
+  _ = round_trip(inputs.span.start)
+}
+
+// The other claims are about positions, so they only mean what they seem to if these hold.
+fn round_trip<P: Point>(point: P) -> P {
+  claim never panics
+  claim result == point
+  claim every other: P { (point < other) == (point.position() < other.position()) }
+
+  P.at(point.position())
 }
 
 data Answers<P: Point> { pairs: List<Pair<P>>, counts: List<Int>, largest: List<Pair<P>?> }

@@ -51,6 +51,10 @@ pub fn spans<Item, P: Point>(items: [Item], start: fn(Item) -> P, end: fn(Item) 
     result.spans == items.map(item => Span { start: start(item), end: end(item) })
   }
 
+  claim if fails BackwardSpan { index } {
+    items.find_where(item => end(item) < start(item)) == index
+  }
+
   grouped_spans(items, start, end, _ => ())
 }
 
@@ -69,6 +73,9 @@ pub fn grouped_spans<Item, P: Point, Group: Key + Copy>(
   }
 
   claim if succeeds { result.groups == items.map(group) }
+  claim if fails BackwardSpan { index } {
+    items.find_where(item => end(item) < start(item)) == index
+  }
 
   all = items.map(item => Span { start: start(item), end: end(item) })
   if all.find_where(each => each.end.position() < each.start.position()) is some(index) {
