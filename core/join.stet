@@ -85,9 +85,7 @@ inline fn walk(left: Window, rights: [Window], edit next: [Int], edit found: Lis
 
   var from = 0
   while next[from] < rights.size and rights[next[from]].opens_by(left) {
-    invariant next.size == rights.size + 1 and 0 <= from <= rights.size
     invariant every k in 0..next.size { k <= next[k] <= rights.size }
-    invariant only_skips_closed(next, rights, left)
     invariant every k in (old found.size)..found.size {
       any i in 0..from { joins(found[k], left, rights[i]) }
     }

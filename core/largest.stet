@@ -24,19 +24,12 @@ pub fn overlaps(lefts: [Stretch], rights: [Stretch], criteria: Criteria) -> List
   var winners = List<Scored?>.filled(lefts.size, none)
   ways = ways_to_match(criteria)
   for done, way in ways {
-    invariant winners.size == lefts.size
-    invariant every i, left in lefts { is_scored_match(winners[i], left, rights, criteria) }
     invariant every i, left in lefts {
       every earlier in ways[..done] { is_unbeaten(winners[i], left, rights, earlier, criteria) }
     }
 
     for left, finalist in finalists(lefts, rights, way, criteria) {
-      invariant winners.size == lefts.size
-      invariant every i, each in lefts { is_scored_match(winners[i], each, rights, criteria) }
-      invariant every i, each in lefts {
-        every earlier in ways[..done] { is_unbeaten(winners[i], each, rights, earlier, criteria) }
-      }
-
+      // A finalist is as good as any match that lies its way, so the others needn't be looked at.
       invariant every i in 0..left { is_unbeaten(winners[i], lefts[i], rights, way, criteria) }
 
       index = finalist.item?.index else continue

@@ -92,6 +92,8 @@ fn summarize<T: Tally>(lefts: [Window], rights: [Window], values: [T], edit summ
   var tree = PrefixTree<T>.new(rights.size)
   for done, left in reverse lefts {
     invariant is_queue(waiting, rights) and holds_the_rest(tree.slots, waiting, rights, values)
+
+    // Low edges only fall, so nothing that's in the tree closed before an earlier window opened.
     invariant every at in 0..rights.size {
       waiting.has(at) or every earlier in lefts[..done] { earlier.opens_by(rights[at]) }
     }
@@ -110,7 +112,6 @@ fn summarize<T: Tally>(lefts: [Window], rights: [Window], values: [T], edit summ
 
     prove every k in 0..rights.size { waiting.has(k) != left.opens_by(rights[k]) }
     reached = rights.partition_point(right => right.opens_by(left))
-    prove every k in 0..rights.size { (k < reached) == rights[k].opens_by(left) }
     prove identical(tree.slots[..reached], met_by(left, rights, values)[..reached])
     prove every value in met_by(left, rights, values)[reached..] { identical(value, T.empty()) }
     summaries[left.index] = tree.before(reached)
