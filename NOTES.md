@@ -17,6 +17,9 @@
 5. An item's count and its largest overlap agree with its pairs.
 6. An item's covered and uncovered pieces rebuild its span exactly, without overlapping, and a part
    is uncovered only if nothing covers it.
+7. No call's time grows with the number of combinations, unless its answer does. Under any rule,
+   counts and largest overlaps don't build or visit the pairs.
+8. Every call ends, and none panics but `length()`, for a length that doesn't fit its type.
 
 ## Other rules
 - If several items of a list end before they start, `BackwardSpan` gives the first one's index.

@@ -75,22 +75,42 @@ though `length()` panics if its answer doesn't fit.
 ## Speed
 For n items, each call takes about n log n steps, plus the size of its answer. So counts and largest
 overlaps stay fast even if everything overlaps. With a million unsorted items on each side,
-test/large.stet measured about 2 s for `largest_overlaps`, and under 0.5 s for each other call.
+test/large.stet measured up to 3 s for `largest_overlaps`, and about 0.5 s or less for each other
+call.
 
 ## What's proved and what's tested
 These are proved for lists of any size:
 - The pairs are exactly those that checking every combination would find, each listed once and in
   order, with all that its two spans share.
 - Items of different groups are never paired, and spans that only touch aren't unless you ask.
+- An item's count is the number of its pairs. Its largest overlap is the one of its pairs that shares
+  the most, with a tie going to the lowest right index, and is none only if it has no pairs.
 - Every point of an item's span is in exactly one of its pieces, which is a covered one if and only
   if an item of its group covers that point. No piece is empty, reaches outside the span, or could be
   joined to another of its kind.
-- `spans` and `grouped_spans` keep what your functions return, and fail only if an item ends before
-  it starts. `pairs` fails only for a negative minimum.
+- `spans` and `grouped_spans` keep what your functions return. They fail only if an item ends before
+  it starts, and then name the first such item. `pairs`, `counts` and `largest_overlaps` fail only
+  for a negative minimum.
+- Those five calls and `coverage` always come to an end, and never panic, unless memory runs out.
+- If `length()` returns, its answer is exact.
 
-The proofs are checked for the four built-in types of point, each with one type of group and with
-functions that read a field (proved.stet). They're about calls that return.
+Where the proofs stop:
+- They're checked for the four built-in types of point, each with one type of group and with
+  functions that read a field (proved.stet). They take std's claims, as on its sorts, as given.
+- They count lengths in a point's steps. It's proved that the built-in types' steps keep their order
+  and lose nothing, but only tested that a step is a microsecond or a day.
+- Nothing checks that a `Point` of your own keeps that trait's rules, or that your own functions
+  return. To prove that a call can't panic with your types, put `claim never panics` on the function
+  that makes it. A file's `must not panic` isn't met.
 
-Counts and largest overlaps are only tested, against a version that checks every combination. So are
-`length()`, the speed, and that no call panics at the ends of Int's range. Nothing checks that a
-`Point` of your own keeps that trait's rules.
+`stet add` reports 4 calls of `panic` and 10 unproved guards, since it counts them without the
+package's full proofs. Those guards are still checked at run time. With the built-in types, the
+proofs above show that none of them can fail, and that only `length()` can reach a `panic`.
+
+These are only tested:
+- The speed. tests/speed.tests counts each call's steps on lists of 32,768 items, in several shapes
+  and under every rule, and fails at a few times what they take today. That's also what checks that
+  counts and largest overlaps don't build the pairs.
+- That `length()` panics if its answer doesn't fit, and returns if it does.
+- One `Point` of a caller's own. Like the built-in ones, it's run through each join and `coverage`,
+  and compared with a version that checks every combination.
