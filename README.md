@@ -101,7 +101,7 @@ Where the proofs stop:
   and lose nothing, but only tested that a step is a microsecond or a day.
 - Nothing checks that a `Point` of your own keeps that trait's rules, or that your own functions
   return. To prove that a call can't panic with your types, put `claim never panics` on the function
-  that makes it. A file's `must not panic` isn't met.
+  that makes it. The stricter line `must not panic` rejects these calls.
 
 `stet add` reports 4 calls of `panic` and 10 unproved guards, since it counts them without the
 package's full proofs. Those guards are still checked at run time. With the built-in types, the
