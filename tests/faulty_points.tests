@@ -2,8 +2,9 @@
 // works on positions, so it has to stop there, or it would answer about other points.
 
 import sim
-import spanjoin { Point, spans }
+import spanjoin { Point, Rule, Span, Spans, spans }
 import tasks
+import ./model { Item, Sketch, items_of }
 
 fn panics<R: Copy + Owned, E: Copy>(work: concurrent fn() -> R fails E) -> Bool {
   sim.allow_panics(1)
@@ -34,4 +35,76 @@ test "a point that its position would round is refused" {
     outages = spans([0], _ => time(14, 15), _ => time(15, 0))
     shifts.pairs(outages)
   })
+}
+
+// A point that can give any position at all. It's sound if that's its value.
+data Reading { value: Int, reported: Int }
+
+Reading is Ordered
+
+Reading is Point {
+  Length = Reading
+  fn position(self) -> Int { @reported }
+  fn at(position: Int) -> Reading { sound(position) }
+}
+
+fn sound(value: Int) -> Reading { Reading { value, reported: value } }
+
+type Small = Int where -9 <= it <= 9
+
+// One value is reported as another, or if they're equal, nothing is wrong.
+data Fault { value: Small, reported: Small }
+
+fn Fault.reading(self, value: Int) -> Reading {
+  if value == @value { Reading { value, reported: @reported } } else { sound(value) }
+}
+
+fn Fault.affects(self, value: Int) -> Bool { value == @value and value != @reported }
+
+fn read_items(items: [Item], fault: Fault) -> Spans<Reading> {
+  spans(items, item => fault.reading(item.start), item => fault.reading(item.end))
+}
+
+test "a list is refused just if it has a faulty point" (sketches: List<Sketch>, fault: Fault) {
+  items = items_of(sketches, -9, 9)
+  expect panics(() => read_items(items, fault))
+    == items.any(item => fault.affects(item.start) or fault.affects(item.end))
+}
+
+test "a minimum is refused just if it's faulty" (minimum: Small, fault: Fault) {
+  none_at_all = read_items([], fault)
+  rule: Rule<Reading> = :shares_at_least(fault.reading(minimum.abs()))
+  is_faulty = fault.affects(minimum.abs())
+  expect panics(() => none_at_all.pairs(none_at_all, rule)) == is_faulty
+  expect panics(() => none_at_all.counts(none_at_all, rule)) == is_faulty
+  expect panics(() => none_at_all.largest_overlaps(none_at_all, rule)) == is_faulty
+}
+
+test "a length is exact, unless an end is faulty" (start: Small, end: Small, fault: Fault) {
+  span = Span { start: fault.reading(start), end: fault.reading(end) }
+  if fault.affects(start) or fault.affects(end) {
+    expect panics(() => span.length())
+  } else {
+    expect span.length() == sound(end - start)
+  }
+}
+
+// A sound point whose lengths wrap around if they don't fit.
+data Level { value: i8 }
+
+Level is Ordered
+
+Level is Point {
+  Length = Level
+  fn position(self) -> Int { @value }
+  fn at(position: Int) -> Level { Level { value: i8.wrap(position) } }
+}
+
+test "a length is exact, unless its type can't hold it" (start: i8, end: i8) {
+  span = Span { start: Level { value: start }, end: Level { value: end } }
+  if i8.of(Int(end) - Int(start)) is some(value) {
+    expect span.length() == Level { value }
+  } else {
+    expect panics(() => span.length())
+  }
 }
