@@ -19,7 +19,9 @@
    is uncovered only if nothing covers it.
 7. No call's time grows with the number of combinations, unless its answer does. Under any rule,
    counts and largest overlaps don't build or visit the pairs.
-8. Every call ends, and none panics but `length()`, for a length that doesn't fit its type.
+8. Every call ends. None panics, except for a length that doesn't fit its type, or a point of my own
+   type that doesn't come back from its position.
+9. No point or minimum of mine is ever rounded or moved.
 
 ## Other rules
 - If several items of a list end before they start, `BackwardSpan` gives the first one's index.

@@ -72,6 +72,10 @@ is a `Point`. Lengths are Durations for Moments and Durations, and days for Date
 supported, so round them to a whole unit first. A span can run over the whole range of its type,
 though `length()` panics if its answer doesn't fit.
 
+A `Point` of your own gives each value a whole-number `position`, and its `at` has to turn that back
+into the same value. A call panics if it's given a point or a minimum that doesn't come back, such as
+one that `position` rounds.
+
 ## Speed
 For n items, each call takes about n log n steps, plus the size of its answer. So counts and largest
 overlaps stay fast even if everything overlaps. With a million unsorted items on each side,
@@ -92,18 +96,22 @@ These are proved for lists of any size:
   it starts, and then name the first such item. `pairs`, `counts` and `largest_overlaps` fail only
   for a negative minimum.
 - Those five calls and `coverage` always come to an end, and never panic, unless memory runs out.
-- If `length()` returns, its answer is exact.
+
+These are checked on every call, which panics if they don't hold:
+- Each point and minimum that's used comes back unchanged from its position.
+- The answer of `length()` is exact.
 
 Where the proofs stop:
 - They're checked for the four built-in types of point, each with one type of group and with
   functions that read a field (proved.stet). They take std's claims, as on its sorts, as given.
 - They count lengths in a point's steps. It's proved that the built-in types' steps keep their order
   and lose nothing, but only tested that a step is a microsecond or a day.
-- Nothing checks that a `Point` of your own keeps that trait's rules, or that your own functions
-  return. To prove that a call can't panic with your types, put `claim never panics` on the function
-  that makes it. The stricter line `must not panic` rejects these calls.
+- Nothing checks that a `Point` of your own has its positions in the right order, or in the steps of
+  its `Length`, or that your own functions return. To prove that a call can't panic with your types,
+  put `claim never panics` on the function that makes it. The stricter line `must not panic` rejects
+  these calls.
 
-`stet add` reports 4 calls of `panic` and 10 unproved guards, since it counts them without the
+`stet add` reports 6 calls of `panic` and 10 unproved guards, since it counts them without the
 package's full proofs. Those guards are still checked at run time. With the built-in types, the
 proofs above show that none of them can fail, and that only `length()` can reach a `panic`.
 
@@ -114,3 +122,4 @@ These are only tested:
 - That `length()` panics if its answer doesn't fit, and returns if it does.
 - One `Point` of a caller's own. Like the built-in ones, it's run through each join and `coverage`,
   and compared with a version that checks every combination.
+- That a faulty `Point` is refused wherever it's passed, and a sound one isn't.

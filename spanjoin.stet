@@ -7,7 +7,7 @@ import ./core/cover
 import ./core/join
 import ./core/largest
 import ./core/rule as rules { Criteria }
-import ./core/span
+import ./core/span { checked_position }
 import ./core/stretch { Stretch, have_same_ends, stretches }
 import ./core/summary
 
@@ -78,9 +78,8 @@ pub fn grouped_spans<Item, P: Point, Group: Key + Copy>(
   }
 
   all = items.map(item => Span { start: start(item), end: end(item) })
-  if all.find_where(each => each.end.position() < each.start.position()) is some(index) {
-    fail BackwardSpan { index }
-  }
+  backward = all.find_where(each => checked_position(each.end) < checked_position(each.start))
+  if backward is some(index) { fail BackwardSpan { index } }
 
   Spans { spans: all, groups: items.map(group) }
 }
@@ -253,7 +252,7 @@ fn criteria<Length: Point>(rule: Rule<Length>, touching: Bool) -> Criteria {
     :overlaps => :overlaps
     :contains => :contains
     :within => :within
-    :shares_at_least(length) => :shares_at_least(length.position())
+    :shares_at_least(length) => :shares_at_least(checked_position(length))
   }
 
   if rules.has_negative_minimum(in_steps) { fail NegativeMinimum {} }

@@ -12,8 +12,16 @@ pub trait Point: Plain + Ordered {
   position(self) -> Int
 
   // The inverse of `position`. It's only given a point's position, or for a length, the distance
-  // between two points.
+  // between two points. A call panics if it's given a point that doesn't come back unchanged.
   at(position: Int) -> Self
+}
+
+// The position of a point that came from a caller. Their own type may break the trait's rules, as
+// by rounding, and every answer would then be about some other point.
+pub fn checked_position<P: Point>(point: P) -> Int {
+  position = point.position()
+  if P.at(position) != point { panic("this Point's `at` doesn't undo its `position`") }
+  position
 }
 
 pub Int is Point {
@@ -54,8 +62,13 @@ pub data Span<P: Point> { start: P, end: P }
 pub fn Span.length(self) -> P.Length {
   claim result.position() == @end.position() - @start.position()
 
-  steps = @end.position().checked_sub(@start.position()) else panic("the length is too great")
-  P.Length.at(steps)
+  (start, end) = (checked_position(@start), checked_position(@end))
+  steps = end.checked_sub(start) else panic("the length is too great")
+  length = P.Length.at(steps)
+
+  // A caller's own type may wrap or clamp a length that it can't hold.
+  if length.position() != steps { panic("the length doesn't fit its type") }
+  length
 }
 
 pub spec fn Span.holds(self, position: Int) -> Bool {
