@@ -87,6 +87,7 @@ These are proved for lists of any size:
 - The pairs are exactly those that checking every combination would find, each listed once and in
   order, with all that its two spans share.
 - Items of different groups are never paired, and spans that only touch aren't unless you ask.
+  Leaving out `rule` and `touching` is the same as passing `:overlaps` and `false`.
 - An item's count is the number of its pairs. Its largest overlap is the one of its pairs that shares
   the most, with a tie going to the lowest right index, and is none only if it has no pairs.
 - Every point of an item's span is in exactly one of its pieces, which is a covered one if and only

@@ -22,6 +22,7 @@ fn make_calls<P: Point, Group: Key + Copy>(inputs: Inputs<P, Group>) {
   right = grouped_spans(inputs.rights, item => item.start, item => item.end, item => item.group)
   _ = left.coverage(right)
   _ = join_three_ways(left, right, inputs.rule, inputs.touching)
+  _ = join_by_default(left, right)
   _ = inputs.span.length()
   _ = round_trip(inputs.span.start)
 }
@@ -72,6 +73,24 @@ fn join_three_ways<P: Point, Group: Key + Copy>(
   }
 
   Answers { pairs, counts, largest: left.largest_overlaps(right, rule, touching) }
+}
+
+// The calls' own claims hold for any arguments, so they don't say what leaving one out means. It
+// means that spans have to overlap, and that those which only touch don't match.
+fn join_by_default<P: Point, Group: Key + Copy>(
+  left: Spans<P, Group>,
+  right: Spans<P, Group>,
+) -> Answers<P> {
+  claim succeeds
+    and result.pairs == left.pairs(right, :overlaps, touching: false)
+    and result.counts == left.counts(right, :overlaps, touching: false)
+    and result.largest == left.largest_overlaps(right, :overlaps, touching: false)
+
+  Answers {
+    pairs: left.pairs(right),
+    counts: left.counts(right),
+    largest: left.largest_overlaps(right),
+  }
 }
 
 proof fn one_pair_for_each<P: Point>(pairs: [Pair<P>], left: Int, are_matches: [Bool]) {
