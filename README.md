@@ -97,16 +97,16 @@ These are proved for lists of any size:
   it starts, and then name the first such item. `pairs`, `counts` and `largest_overlaps` fail only
   for a negative minimum.
 - Those five calls and `coverage` always come to an end, and never panic, unless memory runs out.
+- `length()` returns the end minus the start whenever that fits its type, as it always does for
+  Moments and Dates.
 
 These are checked on every call, which panics if they don't hold:
 - Each point and minimum that's used comes back unchanged from its position.
-- The answer of `length()` is exact.
+- The answer of `length()` is exact, so one that doesn't fit is never returned.
 
 Where the proofs stop:
 - They're checked for the four built-in types of point, each with one type of group and with
   functions that read a field (proved.stet). They take std's claims, as on its sorts, as given.
-- They count lengths in a point's steps. It's proved that the built-in types' steps keep their order
-  and lose nothing, but only tested that a step is a microsecond or a day.
 - Nothing checks that a `Point` of your own has its positions in the right order, or in the steps of
   its `Length`, or that your own functions return. To prove that a call can't panic with your types,
   put `claim never panics` on the function that makes it. The stricter line `must not panic` rejects
@@ -120,7 +120,6 @@ These are only tested:
 - The speed. tests/speed.tests counts each call's steps on lists of 32,768 items, in several shapes
   and under every rule, and fails at a few times what they take today. That's also what checks that
   counts and largest overlaps don't build the pairs.
-- That `length()` panics if its answer doesn't fit, and returns if it does.
 - One `Point` of a caller's own. Like the built-in ones, it's run through each join and `coverage`,
   and compared with a version that checks every combination.
 - That a faulty `Point` is refused wherever it's passed, and a sound one isn't.

@@ -110,6 +110,39 @@ proof fn one_pair_for_each<P: Point>(pairs: [Pair<P>], left: Int, are_matches: [
   one_for_each(pairs.filter(pair => pair.left == left).map(pair => Int(pair.right)), are_matches)
 }
 
+// The claim on `length()` is in positions, and lets it panic. These say that it returns whenever
+// the answer fits, and give that answer in std's own arithmetic.
+
+pub fn length_of_ints(span: Span<Int>) -> Int {
+  require Int.min_value() <= span.end - span.start <= Int.max_value()
+  claim never panics
+  claim result == span.end - span.start
+
+  span.length()
+}
+
+pub fn length_of_durations(span: Span<Duration>) -> Duration {
+  require -(1 << 60) <= span.end.micros() - span.start.micros() <= 1 << 60
+  claim never panics
+  claim result == span.end - span.start
+
+  span.length()
+}
+
+pub fn length_of_moments(span: Span<Moment>) -> Duration {
+  claim never panics
+  claim result == span.end - span.start
+
+  span.length()
+}
+
+pub fn length_of_dates(span: Span<Date>) -> Int {
+  claim never panics
+  claim span.start.plus_days(result) == span.end
+
+  span.length()
+}
+
 pub fn with_ints(inputs: Inputs<Int, ()>) { make_calls(inputs) }
 pub fn with_moments(inputs: Inputs<Moment, Text>) { make_calls(inputs) }
 pub fn with_durations(inputs: Inputs<Duration, Int>) { make_calls(inputs) }
