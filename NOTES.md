@@ -8,6 +8,10 @@
   that one shift hands over to the next matches neither, or both if touching is asked for.
 - **Is the group optional for each item, or for the whole list?** For the whole list. If the group
   function returns an optional, `none` is a group like any other, and doesn't match every group.
+- **Should a caller have to prove that their own `Point` keeps the trait's rules?** Not today. A value
+  that doesn't come back from its position panics, and the order of positions is taken on trust.
+  Claims on the trait would catch both in the caller's release, but would also refuse sound types
+  that the prover can't follow, such as a year and month.
 
 ## Rules that must always hold
 1. I get exactly the pairs that checking every combination would find, each listed once.

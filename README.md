@@ -69,18 +69,19 @@ it's strictly inside, and only touches one that starts or ends there.
 
 Starts and ends can be an `Int`, a `Moment`, a `Duration`, a `time.Date` or a type of your own that
 is a `Point`. Lengths are Durations for Moments and Durations, and days for Dates. Floats aren't
-supported, so round them to a whole unit first. A span can run over the whole range of its type,
-though `length()` panics if its answer doesn't fit.
+supported, so round them to a whole unit first. For another integer type, such as `u32` or `Size`,
+have your functions convert it, as in `shift => Int(shift.start)`. A span can run over the whole
+range of its type, though `length()` panics if its answer doesn't fit.
 
 A `Point` of your own gives each value a whole-number `position`, and its `at` has to turn that back
 into the same value. A call panics if it's given a point or a minimum that doesn't come back, such as
-one that `position` rounds.
+one that `position` rounds. Later points need greater positions, and one step has to be one step of
+the `Length`, so if that's a Duration, count in microseconds. Otherwise the answers will be wrong.
 
 ## Speed
 For n items, each call takes about n log n steps, plus the size of its answer. So counts and largest
 overlaps stay fast even if everything overlaps. With a million unsorted items on each side,
-test/large.stet measured up to 3 s for `largest_overlaps`, and about 0.5 s or less for each other
-call.
+test/large.stet measured about 3 s at most for `largest_overlaps`, and under 1 s for each other call.
 
 ## What's proved and what's tested
 These are proved for lists of any size:
