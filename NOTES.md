@@ -1,17 +1,7 @@
 # Notes
 
 ## Open questions about the spec
-- **Does the rule for matching also decide what is covered?** The spec asks for the parts "that
-  nothing covered", so it doesn't: any span of the same group covers, however little it shares.
-- **Does a span of no length (an instant) match?** It overlaps a span that it's strictly inside. At
-  a span's start or end, or at another instant, it only touches. So an event at the very moment
-  that one shift hands over to the next matches neither, or both if touching is asked for.
-- **Is the group optional for each item, or for the whole list?** For the whole list. If the group
-  function returns an optional, `none` is a group like any other, and doesn't match every group.
-- **Should a caller have to prove that their own `Point` keeps the trait's rules?** Not today. A value
-  that doesn't come back from its position panics, and the order of positions is taken on trust.
-  Claims on the trait would catch both in the caller's release, but would also refuse sound types
-  that the prover can't follow, such as a year and month.
+None.
 
 ## Rules that must always hold
 1. I get exactly the pairs that checking every combination would find, each listed once.
@@ -22,12 +12,25 @@
 6. An item's covered and uncovered pieces rebuild its span exactly, without overlapping, and a part
    is uncovered only if nothing covers it.
 7. No call's time grows with the number of combinations, unless its answer does. Under any rule,
-   counts and largest overlaps don't build or visit the pairs.
-8. Every call ends. None panics, except for a length that doesn't fit its type, or a point of my own
-   type that doesn't come back from its position.
+   counts and largest overlaps don't build or visit the pairs, and nor do plain totals. The one
+   exception is a split by cause, when there are many causes and left items meet many right items.
+8. Every call ends. None panics, except for a single span's length that doesn't fit its type, a total
+   that doesn't fit a length type of my own, or a point of my own type that doesn't come back from
+   its position.
 9. No point or minimum of mine is ever rounded or moved.
+10. Within a group, no time is counted twice or missed: a row's lengths agree with its items' pieces,
+    and covered plus uncovered is exactly the whole.
+11. A row's causes add up to exactly its covered time, and asking for causes changes nothing else in
+    the answer.
+12. I never get a wrong total. If a length in a row that I'd get doesn't fit its built-in type, the
+    call fails with an error. Huge spans, and rows that the minimum leaves out, don't make it fail.
+13. Keys or causes that don't go one to an item are refused.
 
 ## Other rules
+- The rule for matching doesn't decide what's covered. Any span of the same group covers, however
+  little it shares.
+- An instant only touches another instant at the same point.
+- If a group, a key or a cause is optional, `none` is one like any other.
 - If several items of a list end before they start, `BackwardSpan` gives the first one's index.
 - Equal items are separate items, and a list that's joined to itself pairs each item with itself too,
   if the rule allows that.
@@ -37,3 +40,6 @@
 - A match that shares no length (a touch or an instant) is still counted, and is the largest overlap
   of an item that has no better one.
 - A list with groups can only be joined to another whose groups have the same type.
+- If a call for totals has several faults, it reports the first of these: the number of keys, the
+  number of causes, a negative minimum, a total that doesn't fit.
+- If several rows don't fit, `TotalTooLong` gives the index of the first one's first item.
