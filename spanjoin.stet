@@ -1,5 +1,5 @@
-// Joins two lists of spans by overlap, containment or a minimum shared length, and reports the
-// parts of each span that nothing covered.
+// Joins two lists of spans by overlap, containment or a minimum shared length, reports the parts of
+// each span that nothing covered, and totals the time that was covered.
 
 pub module
 
@@ -7,9 +7,11 @@ import ./core/cover
 import ./core/join
 import ./core/largest
 import ./core/rule as rules { Criteria }
-import ./core/span { checked_position }
+import ./core/span { checked_position, length_of }
 import ./core/stretch { Stretch, have_same_ends, stretches }
 import ./core/summary
+import ./core/sums { Sum, first_indexes }
+import ./core/timeline { Timeline, pieces_of }
 
 pub trait Point = span.Point
 pub type Span<P: Point> = span.Span<P>
@@ -29,17 +31,38 @@ BackwardSpan is Shown {
   fn text(self) -> Text { "the item at index {@index} ends before it starts" }
 }
 
-// `:shares_at_least` was given a length below zero. It's refused since it could be meant to match
-// spans across a gap, which no rule does.
+// `:shares_at_least` or a call for totals was given a minimum below zero. It's refused since it
+// could be meant to match spans across a gap, which no rule does.
 pub data NegativeMinimum {}
 
 NegativeMinimum is Shown {
   fn text(self) -> Text { "the minimum shared length is negative" }
 }
 
+// There has to be one key for each left item.
+pub data WrongKeyCount { keys: Size, items: Size }
+
+WrongKeyCount is Shown {
+  fn text(self) -> Text {
+    "the number of keys is {@keys}, but the number of left items is {@items}"
+  }
+}
+
+// A length doesn't fit its type, in the row whose key first appears at this index of the left list.
+pub data TotalTooLong { index: Size }
+
+TotalTooLong is Shown {
+  fn text(self) -> Text {
+    "the total for the key at index {@index} is too long for its type"
+  }
+}
+
 // Two items that match, by their indexes in the left and right lists, and all that their spans
 // have in common. That's an instant if they only touch, or if one of them is an instant.
 pub data Pair<P: Point> { left: Size, right: Size, shared: Span<P> }
+
+// The time that a key's spans take up, the part of it that's covered, and the rest.
+pub data Total<K, Length> { key: K, whole: Length, covered: Length, uncovered: Length }
 
 // Reads the spans of items that have no groups. The items can be in any order.
 pub fn spans<Item, P: Point>(items: [Item], start: fn(Item) -> P, end: fn(Item) -> P) -> Spans<P>
@@ -245,6 +268,41 @@ pub fn Spans.coverage<P: Point, Group: Key + Copy>(
 
   (lefts, rights) = line_up(self, right)
   cover.coverage<P>(lefts, rights)
+}
+
+// Returns a row for each different key, in order of first appearance. `keys` has one for each item
+// of this list. Within a group, time counts once for a key, however many items on either side
+// include it, and then the groups are added up. Rows with less than `minimum` covered are left out.
+pub fn Spans.totals<P: Point, Group: Key + Copy, K: Key + Copy>(
+  self,
+  right: Spans<P, Group>,
+  keys: [K],
+  minimum: P.Length? = none,
+) -> List<Total<K, P.Length>> fails WrongKeyCount | NegativeMinimum | TotalTooLong {
+  if keys.size != @spans.size { fail WrongKeyCount { keys: keys.size, items: @spans.size } }
+
+  least = minimum_steps(minimum)
+  (lefts, rights) = line_up(self, right)
+  covering = Timeline(pieces_of(rights))
+  sums.by_key(lefts, first_indexes(keys), covering, least).map(sum => total<K, P.Length>(sum, keys))
+}
+
+fn minimum_steps<Length: Point>(minimum: Length?) -> Int {
+  steps = checked_position(minimum else return 0)
+  if steps < 0 { fail NegativeMinimum {} }
+  steps
+}
+
+fn total<K: Copy, Length: Point>(sum: Sum, keys: [K]) -> Total<K, Length> {
+  // No other length in a row is greater than its whole.
+  if sum.whole > Length.greatest_position { fail TotalTooLong { index: sum.key } }
+
+  Total {
+    key: keys[sum.key],
+    whole: length_of<Length>(Int(sum.whole)),
+    covered: length_of<Length>(Int(sum.covered)),
+    uncovered: length_of<Length>(Int(sum.whole - sum.covered)),
+  }
 }
 
 fn criteria<Length: Point>(rule: Rule<Length>, touching: Bool) -> Criteria {

@@ -12,8 +12,12 @@ pub trait Point: Plain + Ordered {
   position(self) -> Int
 
   // The inverse of `position`. It's only given a point's position, or for a length, the distance
-  // between two points. A call panics if it's given a point that doesn't come back unchanged.
+  // between two points or a total of those. A call panics if it's given a point that doesn't come
+  // back unchanged.
   at(position: Int) -> Self
+
+  // If this type is a length, a total of more steps than this fails, and isn't given to `at`.
+  const greatest_position: Int = Int.max_value()
 }
 
 // The position of a point that came from a caller. Their own type may break the trait's rules, as
@@ -32,6 +36,7 @@ pub Int is Point {
 
 pub Duration is Point {
   Length = Duration
+  greatest_position = 1 << 60
   fn position(self) -> Int { @micros() }
   fn at(position: Int) -> Duration {
     Duration.checked_from_micros(position) else panic("the length is too great for a Duration")
@@ -40,6 +45,7 @@ pub Duration is Point {
 
 pub Moment is Point {
   Length = Duration
+  greatest_position = 1 << 59
   fn position(self) -> Int { @micros() }
   fn at(position: Int) -> Moment {
     Moment.checked_from_micros(position) else panic("the position didn't come from a Moment")
@@ -49,6 +55,7 @@ pub Moment is Point {
 // The length of a span of dates is a number of days.
 pub Date is Point {
   Length = Int
+  greatest_position = 2_932_896  // This is 31 December 9999.
   fn position(self) -> Int { @day_number() }
   fn at(position: Int) -> Date {
     Date.from_day_number(DayNumber.of(position) else panic("the position didn't come from a Date"))
@@ -63,8 +70,11 @@ pub fn Span.length(self) -> P.Length {
   claim result.position() == @end.position() - @start.position()
 
   (start, end) = (checked_position(@start), checked_position(@end))
-  steps = end.checked_sub(start) else panic("the length is too great")
-  length = P.Length.at(steps)
+  length_of<P.Length>(end.checked_sub(start) else panic("the length is too great"))
+}
+
+pub fn length_of<Length: Point>(steps: Int) -> Length {
+  length = Length.at(steps)
 
   // A caller's own type may wrap or clamp a length that it can't hold.
   if length.position() != steps { panic("the length doesn't fit its type") }

@@ -2,7 +2,7 @@
 // works on positions, so it has to stop there, or it would answer about other points.
 
 import sim
-import spanjoin { Point, Rule, Span, Spans, spans }
+import spanjoin { Point, Rule, Span, Spans, Total, TotalTooLong, spans }
 import tasks
 import ./model { Item, Sketch, items_of }
 
@@ -78,6 +78,8 @@ test "a minimum is refused just if it's faulty" (minimum: Small, fault: Fault) {
   expect panics(() => none_at_all.pairs(none_at_all, rule)) == is_faulty
   expect panics(() => none_at_all.counts(none_at_all, rule)) == is_faulty
   expect panics(() => none_at_all.largest_overlaps(none_at_all, rule)) == is_faulty
+  expect panics(() => none_at_all.totals(none_at_all, List<Int>(), fault.reading(minimum.abs())))
+    == is_faulty
 }
 
 test "a length is exact, unless an end is faulty" (start: Small, end: Small, fault: Fault) {
@@ -107,4 +109,38 @@ test "a length is exact, unless its type can't hold it" (start: i8, end: i8) {
   } else {
     expect panics(() => span.length())
   }
+}
+
+fn levels(one_end: i8, other_end: i8) -> Spans<Level> {
+  (start, end) = (min(one_end, other_end), max(one_end, other_end))
+  spans([0], _ => Level { value: start }, _ => Level { value: end })
+}
+
+test "a total is exact, unless its type can't hold it" (start: i8, end: i8) {
+  all = levels(start, end)
+  if i8.of((Int(end) - Int(start)).abs()) is some(value) {
+    whole = Level { value }
+    expect all.totals(all, [1])
+      == [Total { key: 1, whole, covered: whole, uncovered: Level { value: 0 } }]
+  } else {
+    expect panics(() => all.totals(all, [1]))
+  }
+}
+
+// A point that says how great a length it can hold.
+data Floor { number: i8 }
+
+Floor is Ordered
+
+Floor is Point {
+  Length = Floor
+  greatest_position = 127
+  fn position(self) -> Int { @number }
+  fn at(position: Int) -> Floor { Floor { number: i8(position) } }
+}
+
+test "a total that's over a caller's own limit fails, and doesn't panic" {
+  lifts = spans([(-1, 0), (0, 127)], lift => Floor.at(lift.0), lift => Floor.at(lift.1))
+  expect lifts.totals(lifts, [1, 2]).map(row => row.whole.number) == [1, 127]
+  expect lifts.totals(lifts, [1, 1]) fails TotalTooLong { index: 0 }
 }

@@ -87,6 +87,47 @@ pub fn plain_coverage(left: Item, rights: [Item]) -> Coverage<Int> {
   pieces
 }
 
+// A row of totals, with lengths that can't overflow.
+pub data Row { key: Int, whole: i128 = 0, covered: i128 = 0, uncovered: i128 = 0 }
+
+// Cuts each group at every start and end, and asks every item about each part.
+pub fn plain_rows(lefts: [Item], rights: [Item], keys: [Int]) -> List<Row> {
+  var cuts = List<Int>(), groups = List<Int>(), rows = List<Row>()
+  for each in lefts + rights {
+    cuts.push_unique(each.start)
+    cuts.push_unique(each.end)
+    groups.push_unique(each.group)
+  }
+
+  cuts.sort()
+  for key in keys { rows.push_unique(Row { key }) }
+  for group in groups {
+    for i in 1..cuts.size {
+      length = exact_length(Span { start: cuts[i - 1], end: cuts[i] })
+      present = including(lefts, group, cuts[i - 1]).map(index => keys[index])
+      covering = including(rights, group, cuts[i - 1])
+      for edit row in rows {
+        if not present.has(row.key) { continue }
+
+        row.whole += length
+        if covering.is_empty() { row.uncovered += length } else { row.covered += length }
+      }
+    }
+  }
+
+  rows
+}
+
+// The indexes of the items of a group that include a position.
+fn including(items: [Item], group: Int, position: Int) -> List<Int> {
+  var found = List<Int>()
+  for index, each in items {
+    if each.group == group and each.start <= position < each.end { found.push(index) }
+  }
+
+  found
+}
+
 fn exact_length(span: Span<Int>) -> i128 { i128(span.end) - i128(span.start) }
 
 pub const every_rule: List<Rule<Int>> = [
@@ -118,6 +159,11 @@ pub fn items_of(
     item(min(a, b), max(a, b), Int(sketch.is_second_group))
   })
 }
+
+// A Sketch with a key or a cause. There are few of those, so that items often share one.
+pub data Labeled { sketch: Sketch, label: Label }
+
+pub type Label = Int where 0 <= it < 4
 
 // Generated lists are short, so this makes long ones: mostly short spans, with a few long ones.
 pub fn long_lists(seed: u64) -> (List<Item>, List<Item>) {

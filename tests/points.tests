@@ -56,7 +56,7 @@ fn agrees_with_model<P: Point>(
 
 fn site_of(item: Item) -> Text { "site {item.group}" }
 
-fn microseconds(count: Int) -> Duration { count * 1us }
+pub fn microseconds(count: Int) -> Duration { count * 1us }
 
 test "moments agree with the model" (lefts: List<Sketch>, rights: List<Sketch>) {
   (earliest, latest) = (-(1 << 59), 1 << 59)
@@ -80,7 +80,7 @@ test "durations agree with the model" (lefts: List<Sketch>, rights: List<Sketch>
   )
 }
 
-fn days_after_1970(days: Int) -> Date {
+pub fn days_after_1970(days: Int) -> Date {
   Date { year: 1970, month: 1, day: 1 }.plus_days(days) else panic("there's no such day")
 }
 

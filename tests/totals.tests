@@ -1,0 +1,127 @@
+import spanjoin { NegativeMinimum, Spans, Total, TotalTooLong, WrongKeyCount, grouped_spans, spans }
+import time { Date }
+
+const least = Int.min_value()
+const greatest = Int.max_value()
+
+// A shift with its worker's name, or an outage with its cause's.
+data Event { name: Text, start: Int, end: Int, site: Text }
+
+fn event(name: Str, start: Int, end: Int, site: Str = "") -> Event {
+  Event { name, start, end, site }
+}
+
+fn by_site(events: [Event]) -> Spans<Int, Text> {
+  grouped_spans(events, each => each.start, each => each.end, each => each.site)
+}
+
+fn ungrouped(events: [Event]) -> Spans<Int> { spans(events, each => each.start, each => each.end) }
+
+fn names(events: [Event]) -> List<Text> { events.map(each => each.name) }
+
+fn totals(shifts: [Event], outages: [Event], minimum: Int? = none) -> List<Total<Text, Int>> {
+  ungrouped(shifts).totals(ungrouped(outages), names(shifts), minimum)
+}
+
+fn row<Length: Plain>(
+  key: Str,
+  whole: Length,
+  covered: Length,
+  uncovered: Length,
+) -> Total<Text, Length> {
+  Total { key, whole, covered, uncovered }
+}
+
+const day_shifts: List<Event> = [
+  event("Ann", 6, 14, "mill"),
+  event("Cy", 8, 16, "dock"),
+  event("Bo", 14, 22, "mill"),
+  event("Ann", 12, 18, "mill"),
+]
+
+const day_outages: List<Event> = [
+  event("storm", 12, 15, "mill"),
+  event("storm", 13, 16, "mill"),
+  event("storm", 16, 18, "dock"),
+]
+
+test "time counts once for a key, however many shifts or outages include it" {
+  expect by_site(day_shifts).totals(by_site(day_outages), names(day_shifts))
+    == [row("Ann", 12, 4, 8), row("Cy", 8, 0, 8), row("Bo", 8, 2, 6)]
+}
+
+test "a minimum keeps the rows that have that much covered in all" {
+  shifts = [event("Ann", 0, 480), event("Bo", 480, 960), event("Ann", 1440, 1920)]
+  outages = [event("fuse", 100, 112), event("fuse", 470, 509), event("fuse", 1500, 1508)]
+  expect totals(shifts, outages, 30) == [row("Ann", 960, 30, 930)]
+  expect totals(shifts, outages, each(29, 0, none))
+    == [row("Ann", 960, 30, 930), row("Bo", 480, 29, 451)]
+  expect totals(shifts, outages, 31) == []
+  expect totals(shifts, outages, -1) fails NegativeMinimum {}
+  expect totals([], [], -1) fails NegativeMinimum {}
+}
+
+test "an instant has a row of zeros, and either list can be empty" {
+  storm = [event("storm", 0, 10)]
+  expect totals([event("Di", 5, 5)], storm) == [row("Di", 0, 0, 0)]
+  expect totals([], storm) == []
+  expect totals([event("Ann", 6, 14)], []) == [row("Ann", 8, 0, 8)]
+}
+
+test "huge spans only fail if a row that would be returned doesn't fit" {
+  endless = [event("storm", least, greatest)]
+  expect totals([event("Ann", 0, greatest), event("Bo", -1, 0)], endless)
+    == [row("Ann", greatest, greatest, 0), row("Bo", 1, 1, 0)]
+
+  both = [event("Ann", 0, greatest), event("Ann", -1, 0)]
+  expect totals(both, endless) fails TotalTooLong { index: 0 }
+  expect totals(both, []) fails TotalTooLong { index: 0 }
+  expect totals(both, [], 1) == []
+}
+
+test "the failure names the first row that's wanted and doesn't fit" {
+  shifts = [
+    event("Ann", least, 1),
+    event("Bo", 1, 2),
+    event("Cy", -1, 0),
+    event("Di", least, greatest),
+    event("Cy", 0, greatest),
+  ]
+  expect totals(shifts, [event("fuse", 1, 2)], 1) fails TotalTooLong { index: 2 }
+  expect "{TotalTooLong { index: 2 }}"
+    == "the total for the key at index 2 is too long for its type"
+}
+
+test "there has to be one key for each left item" {
+  (worked, dark) = (by_site(day_shifts), by_site(day_outages))
+  expect worked.totals(dark, [1, 2, 3]) fails WrongKeyCount { keys: 3, items: 4 }
+  expect worked.totals(dark, [1, 2, 3, 4, 5], -1) fails WrongKeyCount { keys: 5, items: 4 }
+  expect "{WrongKeyCount { keys: 3, items: 4 }}"
+    == "the number of keys is 3, but the number of left items is 4"
+}
+
+fn march(day: Int) -> Date { Date { year: 2027, month: 3, day } }
+
+test "the totals of dates are in days" {
+  stays = spans([(1, 8), (5, 10)], stay => march(stay.0), stay => march(stay.1))
+  closures = spans([0], _ => Date { year: 2027, month: 2, day: 27 }, _ => march(3))
+  guests: List<Text> = ["Ann", "Ann"]
+  expect stays.totals(closures, guests) == [row("Ann", 9, 2, 7)]
+}
+
+fn as_hours(events: [Event]) -> Spans<Moment, Text> {
+  midnight = march(1).start_of_day()
+  grouped_spans(
+    events,
+    each => midnight + each.start * 1h,
+    each => midnight + each.end * 1h,
+    each => each.site,
+  )
+}
+
+test "the totals of moments are durations" {
+  (worked, dark) = (as_hours(day_shifts), as_hours(day_outages))
+  expect worked.totals(dark, names(day_shifts))
+    == [row("Ann", 12h, 4h, 8h), row("Cy", 8h, 0h, 8h), row("Bo", 8h, 2h, 6h)]
+  expect worked.totals(dark, names(day_shifts), minimum: 3h) == [row("Ann", 12h, 4h, 8h)]
+}

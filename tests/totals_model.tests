@@ -1,0 +1,111 @@
+// Compares the totals with the model's, for each type of point.
+
+import random
+import spanjoin { Point, Total, TotalTooLong, grouped_spans }
+import time { Date }
+import ./model { Item, Labeled, items_of, long_lists, plain_rows, small_spans }
+import ./points { days_after_1970, microseconds }
+
+data Inputs { lefts: List<Item>, rights: List<Item>, keys: List<Int> }
+
+fn inputs_of(
+  lefts: [Labeled],
+  rights: [Labeled],
+  least: Int = Int.min_value(),
+  greatest: Int = Int.max_value(),
+) -> Inputs {
+  Inputs {
+    lefts: items_of(lefts.map(each => each.sketch), least, greatest),
+    rights: items_of(rights.map(each => each.sketch), least, greatest),
+    keys: lefts.map(each => Int(each.label)),
+  }
+}
+
+// `longest` is the greatest length that the type can hold.
+fn agrees_with_model<P: Point>(
+  inputs: Inputs,
+  longest: Int,
+  point: readonly fn(Int) -> P,
+  length: readonly fn(Int) -> P.Length,
+) {
+  Inputs { lefts, rights, keys } = inputs
+  left = grouped_spans(lefts, item => point(item.start), item => point(item.end), group_of)
+  right = grouped_spans(rights, item => point(item.start), item => point(item.end), group_of)
+  all = plain_rows(lefts, rights, keys)
+
+  for minimum in [0, 1, 2, 7, longest] {
+    rows = all.filter(row => row.covered >= minimum)
+    if rows.first_where(row => row.whole > longest) is some(unfit) {
+      expect left.totals(right, keys, length(minimum)) fails TotalTooLong { index }
+        and keys.find(unfit.key) == index
+      continue
+    }
+
+    expect left.totals(right, keys, length(minimum)) == rows.map(row => Total {
+      key: row.key,
+      whole: length(Int(row.whole)),
+      covered: length(Int(row.covered)),
+      uncovered: length(Int(row.uncovered)),
+    })
+  }
+}
+
+fn group_of(item: Item) -> Int { item.group }
+
+fn ints_agree(inputs: Inputs) {
+  agrees_with_model<Int>(inputs, Int.max_value(), position => position, steps => steps)
+}
+
+test "any two small spans of one key total as the model says" {
+  all = small_spans()
+  for first in all {
+    for second in all {
+      for right in all {
+        ints_agree(Inputs { lefts: [first, second], rights: [right], keys: [0, 0] })
+      }
+    }
+  }
+}
+
+test "short lists total as the model says" (lefts: List<Labeled>, rights: List<Labeled>) {
+  ints_agree(inputs_of(lefts, rights, -9, 9))
+  ints_agree(inputs_of(lefts, rights))
+}
+
+test "long lists total as the model says" {
+  (seed, labels) = (u64(each(0..5)), each(1, 3, 50))
+  (lefts, rights) = long_lists(seed)
+  var rng = random.new(seed)
+  ints_agree(Inputs { lefts, rights, keys: lefts.map(_ => rng.below(labels)) })
+}
+
+test "moments total as the model says" (lefts: List<Labeled>, rights: List<Labeled>) {
+  inputs = inputs_of(lefts, rights, -(1 << 59), 1 << 59)
+  agrees_with_model<Moment>(inputs, 1 << 60, n => Moment.epoch() + microseconds(n), microseconds)
+}
+
+test "durations total as the model says" (lefts: List<Labeled>, rights: List<Labeled>) {
+  inputs = inputs_of(lefts, rights, -(1 << 60), 1 << 60)
+  agrees_with_model<Duration>(inputs, 1 << 60, microseconds, microseconds)
+}
+
+test "dates total as the model says" (lefts: List<Labeled>, rights: List<Labeled>) {
+  inputs = inputs_of(lefts, rights, -719_528, 2_932_896)
+  agrees_with_model<Date>(inputs, Int.max_value(), days_after_1970, days => days)
+}
+
+// A caller's own point, which reaches much further than its built-in length does.
+data Tick { micros: Int }
+
+Tick is Ordered
+
+Tick is Point {
+  Length = Duration
+  fn position(self) -> Int { @micros }
+  fn at(position: Int) -> Tick { Tick { micros: position } }
+}
+
+test "a caller's own points total as the model says" (lefts: List<Labeled>, rights: List<Labeled>) {
+  inputs = inputs_of(lefts, rights)
+  agrees_with_model<Tick>(inputs, 1 << 60, micros => Tick { micros }, microseconds)
+}
