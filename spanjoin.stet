@@ -8,6 +8,7 @@ import ./core/join
 import ./core/largest
 import ./core/rule as rules { Criteria }
 import ./core/span { checked_position, length_of }
+import ./core/split { Ledger }
 import ./core/stretch { Stretch, have_same_ends, stretches }
 import ./core/summary
 import ./core/sums { Sum, first_indexes }
@@ -48,6 +49,15 @@ WrongKeyCount is Shown {
   }
 }
 
+// There has to be one cause for each right item.
+pub data WrongCauseCount { causes: Size, items: Size }
+
+WrongCauseCount is Shown {
+  fn text(self) -> Text {
+    "the number of causes is {@causes}, but the number of right items is {@items}"
+  }
+}
+
 // A length doesn't fit its type, in the row whose key first appears at this index of the left list.
 pub data TotalTooLong { index: Size }
 
@@ -63,6 +73,18 @@ pub data Pair<P: Point> { left: Size, right: Size, shared: Span<P> }
 
 // The time that a key's spans take up, the part of it that's covered, and the rest.
 pub data Total<K, Length> { key: K, whole: Length, covered: Length, uncovered: Length }
+
+// A Total whose covered time is split by cause.
+pub data SplitTotal<K, Cause, Length> {
+  key: K,
+  whole: Length,
+  covered: Length,
+  uncovered: Length,
+  causes: List<Charge<Cause, Length>>,
+}
+
+// The part of a row's covered time that's charged to one cause. It's never zero.
+pub data Charge<Cause, Length> { cause: Cause, length: Length }
 
 // Reads the spans of items that have no groups. The items can be in any order.
 pub fn spans<Item, P: Point>(items: [Item], start: fn(Item) -> P, end: fn(Item) -> P) -> Spans<P>
@@ -287,6 +309,37 @@ pub fn Spans.totals<P: Point, Group: Key + Copy, K: Key + Copy>(
   sums.by_key(lefts, first_indexes(keys), covering, least).map(sum => total<K, P.Length>(sum, keys))
 }
 
+// Returns the rows that `totals` does, each with its covered time split by cause. `causes` has one
+// for each item of `right`. Time that several items cover is charged to the one that started first,
+// and a tie goes to the lowest index. A row's causes come longest first, and then in order of first
+// appearance in `causes`.
+pub fn Spans.totals_by_cause<P: Point, Group: Key + Copy, K: Key + Copy, Cause: Key + Copy>(
+  self,
+  right: Spans<P, Group>,
+  keys: [K],
+  causes: [Cause],
+  minimum: P.Length? = none,
+) -> List<SplitTotal<K, Cause, P.Length>>
+    fails WrongKeyCount | WrongCauseCount | NegativeMinimum | TotalTooLong {
+  if keys.size != @spans.size { fail WrongKeyCount { keys: keys.size, items: @spans.size } }
+  if causes.size != right.spans.size {
+    fail WrongCauseCount { causes: causes.size, items: right.spans.size }
+  }
+
+  least = minimum_steps(minimum)
+  (lefts, rights) = line_up(self, right)
+  ledger = Ledger(Timeline(pieces_of(rights)), first_indexes(causes))
+  sums.by_key(lefts, first_indexes(keys), ledger.cover, least).map(sum => {
+    Total { key, whole, covered, uncovered } = total<K, P.Length>(sum, keys)
+    charges = ledger.shares(sum.pieces).map(share => Charge {
+      cause: causes[share.cause],
+      length: length_of<P.Length>(Int(share.steps)),
+    })
+
+    SplitTotal { key, whole, covered, uncovered, causes: charges }
+  })
+}
+
 fn minimum_steps<Length: Point>(minimum: Length?) -> Int {
   steps = checked_position(minimum else return 0)
   if steps < 0 { fail NegativeMinimum {} }
@@ -294,6 +347,8 @@ fn minimum_steps<Length: Point>(minimum: Length?) -> Int {
 }
 
 fn total<K: Copy, Length: Point>(sum: Sum, keys: [K]) -> Total<K, Length> {
+  from keys
+
   // No other length in a row is greater than its whole.
   if sum.whole > Length.greatest_position { fail TotalTooLong { index: sum.key } }
 

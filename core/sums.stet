@@ -1,7 +1,7 @@
 // Adds up each key's time, in steps. A key is known by the index of the first item that has it.
 
 import ./stretch { Stretch }
-import ./timeline { Timeline, pieces_of }
+import ./timeline { Piece, Timeline, pieces_of }
 
 // For each label, the index of the first one that's equal to it.
 pub fn first_indexes<Label: Key + Copy>(labels: [Label]) -> List<Size> {
@@ -10,9 +10,9 @@ pub fn first_indexes<Label: Key + Copy>(labels: [Label]) -> List<Size> {
   firsts
 }
 
-// These are i128s because a key's time may not fit in an Int, and that's no fault unless its row is
-// to be returned.
-pub data Sum { key: Size, whole: i128, covered: i128 }
+// `pieces` is all that the key's items take up. The lengths are i128s because they may not fit in
+// an Int, and that's no fault unless the key's row is to be returned.
+pub data Sum { key: Size, pieces: List<Piece>, whole: i128, covered: i128 }
 
 // The sums of the keys that have `minimum` covered or more, in order of key. `keys` has each left
 // item's key, and `cover` is what the right items take up.
@@ -29,7 +29,8 @@ pub fn by_key(lefts: [Stretch], keys: [Size], cover: Timeline, minimum: Int) -> 
     pieces = pieces_of(stretches)
     covered = pieces.sum(piece => cover.time_in(piece))
     if covered >= minimum {
-      found.push(Sum { key, whole: pieces.sum(piece => piece.length()), covered })
+      whole = pieces.sum(piece => piece.length())
+      found.push(Sum { key, pieces, whole, covered })
     }
   }
 

@@ -78,8 +78,10 @@ test "a minimum is refused just if it's faulty" (minimum: Small, fault: Fault) {
   expect panics(() => none_at_all.pairs(none_at_all, rule)) == is_faulty
   expect panics(() => none_at_all.counts(none_at_all, rule)) == is_faulty
   expect panics(() => none_at_all.largest_overlaps(none_at_all, rule)) == is_faulty
-  expect panics(() => none_at_all.totals(none_at_all, List<Int>(), fault.reading(minimum.abs())))
-    == is_faulty
+
+  (labels, least) = (List<Int>(), fault.reading(minimum.abs()))
+  expect panics(() => none_at_all.totals(none_at_all, labels, least)) == is_faulty
+  expect panics(() => none_at_all.totals_by_cause(none_at_all, labels, labels, least)) == is_faulty
 }
 
 test "a length is exact, unless an end is faulty" (start: Small, end: Small, fault: Fault) {
@@ -122,8 +124,10 @@ test "a total is exact, unless its type can't hold it" (start: i8, end: i8) {
     whole = Level { value }
     expect all.totals(all, [1])
       == [Total { key: 1, whole, covered: whole, uncovered: Level { value: 0 } }]
+    expect all.totals_by_cause(all, [1], [2])[0].causes.sum(charge => charge.length.value) == value
   } else {
     expect panics(() => all.totals(all, [1]))
+    expect panics(() => all.totals_by_cause(all, [1], [2]))
   }
 }
 

@@ -2,7 +2,7 @@
 // specification, and must not call the package's algorithms.
 
 import random
-import spanjoin { Coverage, Pair, Rule, Span, Spans, grouped_spans }
+import spanjoin { Charge, Coverage, Pair, Rule, Span, Spans, grouped_spans }
 
 pub data Item { start: Int, end: Int, group: Int = 0 }
 
@@ -88,10 +88,16 @@ pub fn plain_coverage(left: Item, rights: [Item]) -> Coverage<Int> {
 }
 
 // A row of totals, with lengths that can't overflow.
-pub data Row { key: Int, whole: i128 = 0, covered: i128 = 0, uncovered: i128 = 0 }
+pub data Row {
+  key: Int,
+  whole: i128 = 0,
+  covered: i128 = 0,
+  uncovered: i128 = 0,
+  causes: List<Charge<Int, i128>>,
+}
 
 // Cuts each group at every start and end, and asks every item about each part.
-pub fn plain_rows(lefts: [Item], rights: [Item], keys: [Int]) -> List<Row> {
+pub fn plain_rows(lefts: [Item], rights: [Item], keys: [Int], causes: [Int]) -> List<Row> {
   var cuts = List<Int>(), groups = List<Int>(), rows = List<Row>()
   for each in lefts + rights {
     cuts.push_unique(each.start)
@@ -100,7 +106,11 @@ pub fn plain_rows(lefts: [Item], rights: [Item], keys: [Int]) -> List<Row> {
   }
 
   cuts.sort()
-  for key in keys { rows.push_unique(Row { key }) }
+
+  var uncharged = List<Charge<Int, i128>>()
+  for cause in causes { uncharged.push_unique(Charge { cause, length: 0 }) }
+  for key in keys { rows.push_unique(Row { key, causes: uncharged }) }
+
   for group in groups {
     for i in 1..cuts.size {
       length = exact_length(Span { start: cuts[i - 1], end: cuts[i] })
@@ -110,9 +120,22 @@ pub fn plain_rows(lefts: [Item], rights: [Item], keys: [Int]) -> List<Row> {
         if not present.has(row.key) { continue }
 
         row.whole += length
-        if covering.is_empty() { row.uncovered += length } else { row.covered += length }
+        if covering.min_by(index => (rights[index].start, index)) is some(first) {
+          row.covered += length
+          for edit charge in row.causes {
+            if charge.cause == causes[first] { charge.length += length }
+          }
+        } else {
+          row.uncovered += length
+        }
       }
     }
+  }
+
+  // The sort is stable, so causes of equal length stay in order of first appearance.
+  for edit row in rows {
+    row.causes.retain(charge => charge.length > 0)
+    row.causes.sort_by(charge => -charge.length)
   }
 
   rows

@@ -1,4 +1,7 @@
-import spanjoin { NegativeMinimum, Spans, Total, TotalTooLong, WrongKeyCount, grouped_spans, spans }
+import spanjoin {
+  Charge, NegativeMinimum, Spans, SplitTotal, Total, TotalTooLong, WrongCauseCount, WrongKeyCount,
+  grouped_spans, spans,
+}
 import time { Date }
 
 const least = Int.min_value()
@@ -124,4 +127,84 @@ test "the totals of moments are durations" {
   expect worked.totals(dark, names(day_shifts))
     == [row("Ann", 12h, 4h, 8h), row("Cy", 8h, 0h, 8h), row("Bo", 8h, 2h, 6h)]
   expect worked.totals(dark, names(day_shifts), minimum: 3h) == [row("Ann", 12h, 4h, 8h)]
+}
+
+fn split(shifts: [Event], outages: [Event]) -> List<SplitTotal<Text, Text, Int>> {
+  ungrouped(shifts).totals_by_cause(ungrouped(outages), names(shifts), names(outages))
+}
+
+fn charged(total: Total<Text, Int>, causes: [(Text, Int)]) -> SplitTotal<Text, Text, Int> {
+  Total { key, whole, covered, uncovered } = total
+  charges = causes.map(((cause, length)) => Charge { cause, length })
+  SplitTotal { key, whole, covered, uncovered, causes: charges }
+}
+
+test "someone who's booked at two sites at once counts at both" {
+  shifts = [event("Ann", 6, 14, "mill"), event("Ann", 10, 18, "dock")]
+  outages = [
+    event("storm", 12, 16, "mill"),
+    event("storm", 8, 13, "dock"),
+    event("storm", 0, 24, "yard"),
+  ]
+  expect by_site(shifts).totals_by_cause(by_site(outages), names(shifts), names(outages))
+    == [charged(row("Ann", 16, 5, 11), [("storm", 5)])]
+}
+
+test "time is charged to the outage that started first, and causes come longest first" {
+  outages = [
+    event("fuse", 5, 9),
+    event("storm", 4, 8),
+    event("repairs", 11, 13),
+    event("fuse", 11, 14),
+    event("flood", 12, 13),
+    event("surge", 10, 10),
+  ]
+  expect split([event("Ann", 6, 14), event("Bo", 7, 13)], outages) == [
+    charged(row("Ann", 8, 6, 2), [("fuse", 2), ("storm", 2), ("repairs", 2)]),
+    charged(row("Bo", 6, 4, 2), [("repairs", 2), ("fuse", 1), ("storm", 1)]),
+  ]
+}
+
+test "a row with nothing covered has no causes" {
+  storm = [event("storm", 0, 10)]
+  expect split([event("Di", 5, 5)], storm) == [charged(row("Di", 0, 0, 0), [])]
+  expect split([], storm) == []
+  expect split([event("Ann", 6, 14)], []) == [charged(row("Ann", 8, 0, 8), [])]
+}
+
+test "a cause can be charged the greatest Int" {
+  endless = [event("storm", least, greatest)]
+  expect split([event("Ann", 0, greatest)], endless)
+    == [charged(row("Ann", greatest, greatest, 0), [("storm", greatest)])]
+  expect split([event("Ann", 0, greatest), event("Ann", -1, 0)], endless) fails TotalTooLong {
+    index: 0,
+  }
+}
+
+test "a split checks the keys, then the causes, and then the minimum" {
+  (worked, dark) = (by_site(day_shifts), by_site(day_outages))
+  (keys, causes) = (names(day_shifts), names(day_outages))
+  expect worked.totals_by_cause(dark, causes, keys, -1) fails WrongKeyCount { keys: 3, items: 4 }
+  expect worked.totals_by_cause(dark, keys, keys, -1) fails WrongCauseCount { causes: 4, items: 3 }
+  expect worked.totals_by_cause(dark, keys, [1, 2]) fails WrongCauseCount { causes: 2, items: 3 }
+  expect worked.totals_by_cause(dark, keys, causes, -1) fails NegativeMinimum {}
+  expect "{WrongCauseCount { causes: 2, items: 3 }}"
+    == "the number of causes is 2, but the number of right items is 3"
+}
+
+// Uses the same two labels as groups, as keys and as causes.
+fn serves_as_labels<Label: Key + Copy>(one: Label, other: Label) {
+  labels = [one, other, one]
+  all = grouped_spans([0, 1, 2], start => start, start => start + 3, index => labels[index])
+  expect all.totals(all, labels).map(each => (each.key, each.whole)) == [(one, 5), (other, 3)]
+  expect all.totals_by_cause(all, labels, labels).flat_map(each => each.causes)
+    == [Charge { cause: one, length: 5 }, Charge { cause: other, length: 3 }]
+}
+
+test "keys and causes can be of any type that a group can" {
+  serves_as_labels<Str>("Ann", "Bo")
+  serves_as_labels<Int?>(none, 1)
+  serves_as_labels<List<Int>>([], [1])
+  serves_as_labels((march(1), true), (march(1), false))
+  serves_as_labels(event("Ann", 0, 1), event("Ann", 0, 2))
 }

@@ -1,12 +1,12 @@
 // Compares the totals with the model's, for each type of point.
 
 import random
-import spanjoin { Point, Total, TotalTooLong, grouped_spans }
+import spanjoin { Charge, Point, SplitTotal, Total, TotalTooLong, grouped_spans }
 import time { Date }
 import ./model { Item, Labeled, items_of, long_lists, plain_rows, small_spans }
 import ./points { days_after_1970, microseconds }
 
-data Inputs { lefts: List<Item>, rights: List<Item>, keys: List<Int> }
+data Inputs { lefts: List<Item>, rights: List<Item>, keys: List<Int>, causes: List<Int> }
 
 fn inputs_of(
   lefts: [Labeled],
@@ -18,6 +18,7 @@ fn inputs_of(
     lefts: items_of(lefts.map(each => each.sketch), least, greatest),
     rights: items_of(rights.map(each => each.sketch), least, greatest),
     keys: lefts.map(each => Int(each.label)),
+    causes: rights.map(each => Int(each.label)),
   }
 }
 
@@ -28,16 +29,21 @@ fn agrees_with_model<P: Point>(
   point: readonly fn(Int) -> P,
   length: readonly fn(Int) -> P.Length,
 ) {
-  Inputs { lefts, rights, keys } = inputs
+  Inputs { lefts, rights, keys, causes } = inputs
   left = grouped_spans(lefts, item => point(item.start), item => point(item.end), group_of)
   right = grouped_spans(rights, item => point(item.start), item => point(item.end), group_of)
-  all = plain_rows(lefts, rights, keys)
+  all = plain_rows(lefts, rights, keys, causes)
 
   for minimum in [0, 1, 2, 7, longest] {
     rows = all.filter(row => row.covered >= minimum)
     if rows.first_where(row => row.whole > longest) is some(unfit) {
+      first = keys.find(unfit.key)
       expect left.totals(right, keys, length(minimum)) fails TotalTooLong { index }
-        and keys.find(unfit.key) == index
+        and index == first
+      expect left.totals_by_cause(right, keys, causes, length(minimum)) fails TotalTooLong {
+        index: named,
+      } and named == first
+
       continue
     }
 
@@ -47,6 +53,18 @@ fn agrees_with_model<P: Point>(
       covered: length(Int(row.covered)),
       uncovered: length(Int(row.uncovered)),
     })
+
+    expect left.totals_by_cause(right, keys, causes, length(minimum))
+      == rows.map(row => SplitTotal {
+        key: row.key,
+        whole: length(Int(row.whole)),
+        covered: length(Int(row.covered)),
+        uncovered: length(Int(row.uncovered)),
+        causes: row.causes.map(each => Charge {
+          cause: each.cause,
+          length: length(Int(each.length)),
+        }),
+      })
   }
 }
 
@@ -61,8 +79,18 @@ test "any two small spans of one key total as the model says" {
   for first in all {
     for second in all {
       for right in all {
-        ints_agree(Inputs { lefts: [first, second], rights: [right], keys: [0, 0] })
+        ints_agree(Inputs { lefts: [first, second], rights: [right], keys: [0, 0], causes: [0] })
       }
+    }
+  }
+}
+
+test "any two small spans of different causes are charged as the model says" {
+  all = small_spans()
+  keys = List<Int>.filled_by(all.size, index => index)
+  for first in all {
+    for second in all {
+      ints_agree(Inputs { lefts: all, rights: [first, second], keys, causes: [7, 3] })
     }
   }
 }
@@ -73,10 +101,11 @@ test "short lists total as the model says" (lefts: List<Labeled>, rights: List<L
 }
 
 test "long lists total as the model says" {
-  (seed, labels) = (u64(each(0..5)), each(1, 3, 50))
+  (seed, key_count, cause_count) = (u64(each(0..3)), each(1, 3, 50), each(1, 3, 50))
   (lefts, rights) = long_lists(seed)
   var rng = random.new(seed)
-  ints_agree(Inputs { lefts, rights, keys: lefts.map(_ => rng.below(labels)) })
+  keys = lefts.map(_ => rng.below(key_count))
+  ints_agree(Inputs { lefts, rights, keys, causes: rights.map(_ => rng.below(cause_count)) })
 }
 
 test "moments total as the model says" (lefts: List<Labeled>, rights: List<Labeled>) {
