@@ -50,8 +50,9 @@ pub fn Timeline.new(take pieces: List<Piece>) -> Timeline {
 
 // The pieces that overlap `other` are those from the first of these indexes up to the second.
 pub fn Timeline.met_by(self, other: Piece) -> (Size, Size) {
+  // The second search could start at `first`, but this way it follows the first through the cache.
   first = @pieces.partition_point(piece => piece.end <= other.start)
-  (first, first + @pieces[first..].partition_point(piece => piece.start < other.end))
+  (first, @pieces.partition_point(piece => piece.start < other.end))
 }
 
 // How much of `other` the pieces cover. It only visits the first and last of those that it meets.

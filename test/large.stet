@@ -3,7 +3,7 @@
 // No time is checked here, since tests/speed.tests limits each call's steps.
 
 import random
-import spanjoin { Rule, Spans, grouped_spans }
+import spanjoin { Charge, Rule, Spans, SplitTotal, Total, grouped_spans }
 
 const default_size = 200_000
 
@@ -56,6 +56,14 @@ fn scattered(size: Size, groups: Size) {
   }
 
   verify(at == pairs.size, "the number of pairs")
+
+  indexes = List<Int>.filled_by(size, index => index)
+  rows = total_both_ways(left, right, indexes, indexes)
+  verify(
+    rows.map(row => row.covered)
+      == coverage.map(pieces => pieces.covered.sum(piece => piece.length())),
+    "the covered totals",
+  )
 }
 
 // Spans of one length, each a step later than the last, so all overlap and none is inside another.
@@ -108,6 +116,60 @@ fn summarize(
   }
 }
 
+// Returns the totals by cause, after checking that they agree with the plain ones.
+fn total_both_ways(
+  left: Spans<Int, Int>,
+  right: Spans<Int, Int>,
+  keys: [Int],
+  causes: [Int],
+) -> List<SplitTotal<Int, Int, Int>> {
+  plain = timed("totals", () => left.totals(right, keys))
+  rows = timed("totals_by_cause", () => left.totals_by_cause(right, keys, causes))
+  verify(plain.size == rows.size, "the number of rows")
+  for index, row in rows {
+    SplitTotal { key, whole, covered, uncovered, .. } = row
+    verify(plain[index] == Total { key, whole, covered, uncovered }, "a plain total")
+    verify(row.causes.sum(charge => charge.length) == covered, "the sum of a row's causes")
+  }
+
+  rows
+}
+
+// Short outages with gaps between them, and a shift for each worker.
+fn striped(size: Size) {
+  workers = List<Int>.filled_by(size, index => index)
+  outages = read_items(workers.map(i => Item { start: 2 * i, end: 2 * i + 1 }))
+
+  Console.print("Every shift has every outage, and there are two causes:")
+  long_shifts = read_items(List.filled(size, Item { start: 0, end: 2 * size }))
+  (storm, fuse) = (1, 0)
+  causes = workers.map(i => if i % 2 == 0 { storm } else { fuse })
+  halves = workers.map(key => SplitTotal<Int, Int, Int> {
+    key,
+    whole: 2 * size,
+    covered: size,
+    uncovered: size,
+    causes: [
+      Charge { cause: storm, length: size - size / 2 },
+      Charge { cause: fuse, length: size / 2 },
+    ],
+  })
+
+  verify(total_both_ways(long_shifts, outages, workers, causes) == halves, "the long shifts")
+
+  Console.print("Each shift has one outage, with a cause of its own:")
+  short_shifts = read_items(workers.map(i => Item { start: 2 * i, end: 2 * i + 2 }))
+  singles = workers.map(key => SplitTotal<Int, Int, Int> {
+    key,
+    whole: 2,
+    covered: 1,
+    uncovered: 1,
+    causes: [Charge { cause: key, length: 1 }],
+  })
+
+  verify(total_both_ways(short_shifts, outages, workers, workers) == singles, "the short shifts")
+}
+
 fn main() {
   size = match Env.args() {
     [] => default_size
@@ -119,4 +181,5 @@ fn main() {
   scattered(size, size / 10)
   crowded(size)
   nested(size)
+  striped(size)
 }

@@ -78,6 +78,48 @@ test "coverage doesn't visit the spans that are elsewhere, or that add nothing" 
   expect within_sweeps(1, () => left.coverage(right).size) == size
 }
 
+// One key or cause for each item, with `count` different ones.
+fn labels(count: Int) -> List<Int> { List.filled_by(size, index => index % count) }
+
+// Every left span has all of the right ones, which have gaps between them. It isn't a Shape because
+// its coverage has a piece for every combination.
+fn striped() -> (Spans<Int, Int>, Spans<Int, Int>) {
+  stripes = List.filled_by(size, i => item(2 * i, 2 * i + 1))
+  (read_items(List.filled(size, item(0, 2 * size))), read_items(stripes))
+}
+
+fn each_input() -> (Spans<Int, Int>, Spans<Int, Int>) {
+  if each(true, false) { striped() } else { lists(each(Shape.all)) }
+}
+
+test "totals don't visit the pairs or the pieces, however many keys there are" {
+  (left, right) = each_input()
+  key_count = each(1, 100, size)
+  keys = labels(key_count)
+  expect within_sweeps(1, () => left.totals(right, keys).size) == key_count
+}
+
+test "a split takes no more than a sweep for each cause" {
+  (left, right) = each_input()
+  (key_count, cause_count) = (each(1, size), 3)
+  (keys, causes) = (labels(key_count), labels(cause_count))
+  expect within_sweeps(cause_count, () => left.totals_by_cause(right, keys, causes).size)
+    == key_count
+}
+
+test "a split among many causes doesn't visit those that an item doesn't meet" {
+  (left, right) = lists(each(:apart, :one_long, :grouped, :back_to_back, :on_edge))
+  key_count = each(1, size)
+  (keys, causes) = (labels(key_count), labels(size))
+  expect within_sweeps(1, () => left.totals_by_cause(right, keys, causes).size) == key_count
+}
+
+test "a split does no work for the rows that the minimum leaves out" {
+  (left, right) = striped()
+  all = labels(size)
+  expect within_sweeps(1, () => left.totals_by_cause(right, all, all, size + 1).size) == 0
+}
+
 fn count_pairs(shape: Shape, rule: Rule<Int>, touching: Bool) -> Int {
   (left, right) = lists(shape)
   within_sweeps(1, () => left.pairs(right, rule, touching).size)
