@@ -1,6 +1,6 @@
 # spanjoin
-A Stet package that joins two lists of spans by overlap, containment or a minimum shared length, and
-reports the parts of each span that nothing covered.
+A Stet package that joins two lists of spans by overlap, containment or a minimum shared length,
+reports the parts of each span that nothing covered, and totals the time that was covered.
 
 Add it to your project, with the path of this folder in place of DIR:
 
@@ -12,7 +12,7 @@ Then give it a function for each item's start and end, and if you like, its grou
 import local/spanjoin { grouped_spans }
 
 data Shift { worker: Text, site: Text, start: Int, end: Int }
-data Outage { site: Text, start: Int, end: Int }
+data Outage { cause: Text, site: Text, start: Int, end: Int }
 
 fn main() {
   shifts = [
@@ -20,7 +20,10 @@ fn main() {
     Shift { worker: "Bo", site: "mill", start: 14, end: 22 },
   ]
 
-  outages = [Outage { site: "mill", start: 12, end: 15 }, Outage { site: "dock", start: 0, end: 9 }]
+  outages = [
+    Outage { cause: "storm", site: "mill", start: 12, end: 15 },
+    Outage { cause: "fuse", site: "dock", start: 0, end: 9 },
+  ]
 
   worked = grouped_spans(shifts, shift => shift.start, shift => shift.end, shift => shift.site)
   dark = grouped_spans(outages, outage => outage.start, outage => outage.end, outage => outage.site)
@@ -37,6 +40,21 @@ fn main() {
   for piece in worked.coverage(dark)[0].uncovered {
     Console.print("Ann had power from {piece.start} to {piece.end}")
   }
+
+  // For totals, don't add up the pairs, which count time twice wherever spans overlap.
+  workers = shifts.map(shift => shift.worker)
+  for row in worked.totals(dark, workers) {
+    // Prints "Ann lost 2 h of 8", and then "Bo lost 1 h of 8".
+    Console.print("{row.key} lost {row.covered} h of {row.whole}")
+  }
+
+  // Prints "Ann lost 2 h to a storm". Bo is under the minimum.
+  causes = outages.map(outage => outage.cause)
+  for row in worked.totals_by_cause(dark, workers, causes, minimum: 2) {
+    for charge in row.causes {
+      Console.print("{row.key} lost {charge.length} h to a {charge.cause}")
+    }
+  }
 }
 ```
 
@@ -51,9 +69,11 @@ demo/main.stet is a longer example, with real times.
 | `left.largest_overlaps(right, rule, touching)` | For each left item, the pair that shares the most, or none. A tie goes to the lowest right index. |
 | `left.counts(right, rule, touching)` | For each left item, how many matches it has. |
 | `left.coverage(right)` | For each left item, its `covered` and `uncovered` pieces, each in order. |
+| `left.totals(right, keys, minimum)` | For each different key, a `Total` with that `key` and its `whole`, `covered` and `uncovered` lengths. |
+| `left.totals_by_cause(right, keys, causes, minimum)` | The same rows as `SplitTotal`s, which also have `causes`, each with a `cause` and its `length`. |
 
 The lists needn't be sorted, or hold the same type of item. To ask about the right list's items, swap
-the two. `rule` and `touching` can be left out.
+the two. `rule`, `touching` and `minimum` can be left out.
 
 | Rule | Two spans match if |
 |-|-|
@@ -78,10 +98,38 @@ into the same value. A call panics if it's given a point or a minimum that doesn
 one that `position` rounds. Later points need greater positions, and one step has to be one step of
 the `Length`, so if that's a Duration, count in microseconds. Otherwise the answers will be wrong.
 
+## Totals
+`keys` has a key for each left item, and `causes` has a cause for each right item, in their lists'
+order. A list of the wrong size fails with `WrongKeyCount` or `WrongCauseCount`. Keys and causes can
+be of any type that a group can.
+
+- Rows come in order of their keys' first appearance. `whole` is the time that a key's spans take up,
+  `covered` is the part that some right item of the same group covers, and `uncovered` is the rest.
+- Within a group, time counts once for a key, however many items on either side include it. The
+  groups are then added up, so someone who's booked at two sites at once counts at both.
+- No rule for matching applies, and touches and instants add nothing. A key with only instants has a
+  row of zeros.
+- Time that several right items cover is charged to the one that started first, even if that was
+  before the left item began. A tie goes to the lowest right index.
+- A row lists each cause that was charged any time, longest first. Causes of equal length come in
+  order of first appearance in the whole right list.
+- `minimum` keeps only the rows whose `covered` is that much or more. A negative one fails with
+  `NegativeMinimum`.
+- If a length in a row to be returned doesn't fit a built-in type, the call fails with
+  `TotalTooLong`. With a `Length` of your own it panics instead, unless that type's `Point` line
+  says how much it holds, as in `greatest_position = 127`.
+
 ## Speed
-For n items, each call takes about n log n steps, plus the size of its answer. So counts and largest
-overlaps stay fast even if everything overlaps. With a million unsorted items on each side,
-test/large.stet measured about 3 s at most for `largest_overlaps`, and under 1 s for each other call.
+For n items, each call takes about n log n steps, plus the size of its answer. So counts, largest
+overlaps and plain totals stay fast even if everything overlaps.
+
+The exception is `totals_by_cause`. For each left item of a row that's returned, it takes up to log n
+more steps for each different cause, or for each right item that it meets, whichever there are fewer
+of. So it's fast if either number is small. At worst, with many causes and everything overlapping,
+that's the left list's size times the number of causes times log n.
+
+With a million unsorted items on each side, test/large.stet measured at most about 3.5 s for
+`totals_by_cause`, 3 s for `largest_overlaps` and 2 s for `totals`, and under 1 s for each other call.
 
 ## What's proved and what's tested
 These are proved for lists of any size:

@@ -24,6 +24,7 @@ fn main() {
     Shift { worker: "Ann", site: "mill", start: at(6h), end: at(14h) },
     Shift { worker: "Bo", site: "mill", start: at(14h), end: at(22h) },
     Shift { worker: "Cy", site: "dock", start: at(8h), end: at(16h) },
+    Shift { worker: "Ann", site: "mill", start: at(12h), end: at(15h) },
   ]
 
   outages = [
@@ -58,5 +59,19 @@ fn main() {
   Console.print("When there was power:")
   for index, pieces in worked.coverage(dark) {
     Console.print("  {shifts[index].worker}: {pieces.uncovered.map(describe).join(", ")}")
+  }
+
+  // Ann's two shifts overlap, and the time that they share only counts once.
+  workers = shifts.map(shift => shift.worker)
+  Console.print("Time lost in all:")
+  for row in worked.totals(dark, workers) {
+    Console.print("  {row.key}: {row.covered / 1m} of {row.whole / 1m} min")
+  }
+
+  Console.print("Why, for those who lost 30 minutes or more:")
+  causes = outages.map(outage => outage.cause)
+  for row in worked.totals_by_cause(dark, workers, causes, minimum: 30m) {
+    charges = row.causes.map(charge => "{charge.cause} {charge.length / 1m} min")
+    Console.print("  {row.key}: {charges.join(", ")}")
   }
 }
