@@ -1,12 +1,26 @@
 // Adds up each key's time, in steps. A key is known by the index of the first item that has it.
 
+import ./measure {
+  are_pieces_of, counted_once, includes, shared_is_counted, time_of_key, time_where,
+}
 import ./stretch { Stretch }
-import ./timeline { Piece, Timeline, pieces_of }
+import ./timeline { Piece, Timeline, are_in_order, hold, pieces_of }
 
 // For each label, the index of the first one that's equal to it.
 pub fn first_indexes<Label: Key + Copy>(labels: [Label]) -> List<Size> {
+  claim never panics
+  claim terminates
+  claim are_first_indexes(result, labels)
+
   var seen = Map<Label, Size>(), firsts = List<Size>()
-  for index, label in labels { firsts.push(seen.get_or_insert(label, index)) }
+  for index, label in labels {
+    invariant firsts.size == index
+    invariant every k in 0..index { seen.get(labels[k]) == firsts[k] and firsts[k] <= k }
+    invariant every known, first in seen { first < index and labels[first] == known }
+
+    firsts.push(seen.get_or_insert(label, index))
+  }
+
   firsts
 }
 
@@ -18,21 +32,96 @@ pub data Sum { key: Size, pieces: List<Piece>, whole: i128, covered: i128 }
 // item's key, and `cover` is what the right items take up.
 pub fn by_key(lefts: [Stretch], keys: [Size], cover: Timeline, minimum: Int) -> List<Sum> {
   require keys.size == lefts.size, every key in keys { key < keys.size }
+  claim never panics
+  claim terminates
+  claim every sum in result {
+    is_sum_of(sum, lefts, keys, cover.pieces) and sum.covered >= minimum
+  }
 
-  var stretches_of = List.filled(keys.size, List<Stretch>())
-  for index, key in keys { stretches_of[key].push(lefts[index]) }
-
-  var found = List<Sum>()
-  for key, stretches in stretches_of {
-    if keys[key] != key { continue }
-
-    pieces = pieces_of(stretches)
-    covered = pieces.sum(piece => cover.time_in(piece))
-    if covered >= minimum {
-      whole = pieces.sum(piece => piece.length())
-      found.push(Sum { key, pieces, whole, covered })
+  claim every key in 0..keys.size {
+    if keys[key] == key and covered_time(lefts, keys, key, cover.pieces) >= minimum {
+      any sum in result { sum.key == key }
     }
   }
 
+  claim every j in 0..result.size {
+    every i in 0..j { result[i].key < result[j].key }
+  }
+
+  var stretches_of = List.filled(keys.size, List<Stretch>())
+  for index, key in keys {
+    invariant stretches_of.size == keys.size
+    invariant every k in 0..index { stretches_of[keys[k]].has(lefts[k]) }
+    invariant every owner, stretches in stretches_of {
+      every stretch in stretches {
+        any k in 0..index { keys[k] == owner and lefts[k] == stretch }
+      }
+    }
+
+    stretches_of[key].push(lefts[index])
+  }
+
+  var found = List<Sum>()
+  for key, stretches in stretches_of {
+    invariant every sum in found { sum.key < key }
+
+    if keys[key] != key { continue }
+
+    pieces = pieces_of(stretches)
+    prove every at in 0..1 << 121 {
+      hold(pieces, at) == any stretch in stretches { includes(stretch, at) }
+    }
+
+    prove are_pieces_of(pieces, lefts, keys, key)
+    proof counted_once(pieces, lefts, keys, key, _ => true)
+    proof counted_once(pieces, lefts, keys, key, at => hold(cover.pieces, at))
+
+    sum = add_up(key, pieces, cover)
+    prove is_sum_of(sum, lefts, keys, cover.pieces)
+    if sum.covered >= minimum { found.push(sum) }
+  }
+
   found
+}
+
+fn add_up(key: Size, take pieces: List<Piece>, cover: Timeline) -> Sum {
+  proved require are_in_order(pieces)
+  claim never panics
+  claim terminates
+  claim result.key == key and result.pieces == pieces and 0 <= result.covered <= result.whole
+  claim result.whole == time_where(pieces, _ => true)
+  claim result.covered == time_where(pieces, at => hold(cover.pieces, at))
+
+  var whole = i128(0), covered = i128(0)
+  for done, piece in pieces {
+    invariant 0 <= covered <= whole and (done == pieces.size or whole <= pieces[done].start)
+    invariant whole == time_where(pieces[..done], _ => true)
+    invariant covered == time_where(pieces[..done], at => hold(cover.pieces, at))
+
+    proof shared_is_counted(cover.pieces, piece)
+    whole += piece.length()
+    covered += cover.time_in(piece)
+  }
+
+  Sum { key, pieces, whole, covered }
+}
+
+pub spec fn is_sum_of(sum: Sum, lefts: [Stretch], keys: [Size], cover: [Piece]) -> Bool {
+  keys.get(sum.key) == sum.key
+    and are_pieces_of(sum.pieces, lefts, keys, sum.key)
+    and 0 <= sum.covered <= sum.whole
+    and sum.whole == time_of_key(lefts, keys, sum.key, _ => true)
+    and sum.covered == covered_time(lefts, keys, sum.key, cover)
+}
+
+pub spec fn covered_time(lefts: [Stretch], keys: [Size], key: Int, cover: [Piece]) -> Int {
+  time_of_key(lefts, keys, key, at => hold(cover, at))
+}
+
+pub spec fn are_first_indexes<Label: Key>(firsts: [Size], labels: [Label]) -> Bool {
+  firsts.size == labels.size
+    and (every index, first in firsts { first <= index and labels[first] == labels[index] })
+    and every i in 0..labels.size {
+      every j in 0..labels.size { (firsts[i] == firsts[j]) == (labels[i] == labels[j]) }
+    }
 }
