@@ -14,6 +14,8 @@ pub data Inputs<P: Point, Group> {
   rule: Rule<P.Length>,
   touching: Bool,
   span: Span<P>,
+  keys: List<Text>,
+  minimum: P.Length?,
 }
 
 fn make_calls<P: Point, Group: Key + Copy>(inputs: Inputs<P, Group>) {
@@ -23,6 +25,7 @@ fn make_calls<P: Point, Group: Key + Copy>(inputs: Inputs<P, Group>) {
   _ = left.coverage(right)
   _ = join_three_ways(left, right, inputs.rule, inputs.touching)
   _ = join_by_default(left, right)
+  _ = left.totals(right, inputs.keys, inputs.minimum)
   _ = inputs.span.length()
   _ = round_trip(inputs.span.start)
 }

@@ -3,9 +3,12 @@
 
 pub module
 
+part proofs/totals
+
 import ./core/cover
 import ./core/join
 import ./core/largest
+import ./core/measure
 import ./core/rule as rules { Criteria }
 import ./core/span { checked_position, length_of }
 import ./core/split { Ledger }
@@ -301,12 +304,55 @@ pub fn Spans.totals<P: Point, Group: Key + Copy, K: Key + Copy>(
   keys: [K],
   minimum: P.Length? = none,
 ) -> List<Total<K, P.Length>> fails WrongKeyCount | NegativeMinimum | TotalTooLong {
+  claim never panics
+  claim terminates
+  claim (fails WrongKeyCount) == (keys.size != @spans.size)
+  claim (fails NegativeMinimum) == (keys.size == @spans.size and steps_in(minimum) < 0)
+  claim if fails TotalTooLong { index } {
+    keys.get(index) is some(key)
+      and @covered_time(keys, key, right) >= steps_in(minimum)
+      and @whole_time(keys, key) > P.Length.greatest_position
+  }
+
+  // Every row is for a key that meets the minimum, and has that key's lengths.
+  claim if succeeds {
+    every row in result {
+      keys.has(row.key)
+        and row.whole.position() == @whole_time(keys, row.key)
+        and row.covered.position() == @covered_time(keys, row.key, right)
+        and row.covered.position() >= steps_in(minimum)
+        and row.covered.position() + row.uncovered.position() == row.whole.position()
+        and row.uncovered.position() >= 0
+    }
+  }
+
+  // Every key that meets the minimum has a row.
+  claim if succeeds {
+    every key in keys {
+      if @covered_time(keys, key, right) >= steps_in(minimum) {
+        any row in result { row.key == key }
+      }
+    }
+  }
+
+  // The rows are in order of first appearance, and no key has two.
+  claim if succeeds {
+    every j in 0..result.size {
+      every i in 0..j {
+        first_index(keys, result[i].key) < first_index(keys, result[j].key)
+      }
+    }
+  }
+
   if keys.size != @spans.size { fail WrongKeyCount { keys: keys.size, items: @spans.size } }
 
   least = minimum_steps(minimum)
   (lefts, rights) = line_up(self, right)
   covering = Timeline(pieces_of(rights))
-  sums.by_key(lefts, first_indexes(keys), covering, least).map(sum => total<K, P.Length>(sum, keys))
+  firsts = first_indexes(keys)
+  found = sums.by_key(lefts, firsts, covering, least)
+  proof same_totals(self, right, lefts, rights, keys, firsts, covering.pieces)
+  found.map(sum => total<K, P.Length>(sum, keys))
 }
 
 // Returns the rows that `totals` does, each with its covered time split by cause. `causes` has one
@@ -329,7 +375,9 @@ pub fn Spans.totals_by_cause<P: Point, Group: Key + Copy, K: Key + Copy, Cause: 
   least = minimum_steps(minimum)
   (lefts, rights) = line_up(self, right)
   ledger = Ledger(Timeline(pieces_of(rights)), first_indexes(causes))
-  sums.by_key(lefts, first_indexes(keys), ledger.cover, least).map(sum => {
+  firsts = first_indexes(keys)
+  found = sums.by_key(lefts, firsts, ledger.cover, least)
+  found.map(sum => {
     Total { key, whole, covered, uncovered } = total<K, P.Length>(sum, keys)
     charges = ledger.shares(sum.pieces).map(share => Charge {
       cause: causes[share.cause],
@@ -386,6 +434,8 @@ fn line_up<P: Point, Group: Key + Copy>(
     }
   }
 
+  claim have_same_groups(left, result.0, left, result.0)
+
   var numbers = Map<Group, Size>()
   lefts = stretches(left.spans, left.groups, edit numbers)
   (lefts, stretches(right.spans, right.groups, edit numbers))
@@ -430,4 +480,68 @@ pub spec fn Spans.has_shared_stretch<P: Point, Group>(
 // Whether some item of this group has the position in its span.
 pub spec fn Spans.covers<P: Point, Group: Key>(self, group: Group, position: Int) -> Bool {
   any index in 0..@spans.size { @groups[index] == group and @spans[index].holds(position) }
+}
+
+// The time that a key's spans take up.
+pub spec fn Spans.whole_time<P: Point, Group: Key, K: Key>(self, keys: [K], key: K) -> Int {
+  @time_where(keys, key, (_, _) => true)
+}
+
+// The part of that time which `right` covers.
+pub spec fn Spans.covered_time<P: Point, Group: Key, K: Key>(
+  self,
+  keys: [K],
+  key: K,
+  right: Spans<P, Group>,
+) -> Int {
+  @time_where(keys, key, (group, position) => right.covers(group, position))
+}
+
+// Goes through a key's spans a position at a time, and counts those that are new and pass a test.
+pub spec fn Spans.time_where<P: Point, Group: Key, K: Key>(
+  self,
+  keys: [K],
+  key: K,
+  test: fn(Group, Int) -> Bool,
+) -> Int {
+  range_list(0, @spans.size).sum(index => @time_added(keys, key, index, test))
+}
+
+pub spec fn Spans.time_added<P: Point, Group: Key, K: Key>(
+  self,
+  keys: [K],
+  key: K,
+  index: Int,
+  test: fn(Group, Int) -> Bool,
+) -> Int {
+  each = @spans.get(index) else return 0
+  group = @groups[index]
+  if not (index < keys.size and keys[index] == key) { return 0 }
+
+  range_list(each.start.position(), each.end.position()).count(
+    position => not @is_counted_before(index, keys, key, group, position) and test(group, position)
+  )
+}
+
+// Whether an item before `end` has this key and this group, and has the position in its span.
+pub spec fn Spans.is_counted_before<P: Point, Group: Key, K: Key>(
+  self,
+  end: Int,
+  keys: [K],
+  key: K,
+  group: Group,
+  position: Int,
+) -> Bool {
+  any index in 0..min(end, min(@spans.size, keys.size)) {
+    keys[index] == key and @groups[index] == group and @spans[index].holds(position)
+  }
+}
+
+pub spec fn steps_in<Length: Point>(minimum: Length?) -> Int {
+  if minimum is some(length) { length.position() } else { 0 }
+}
+
+// Where a key or a cause first appears.
+pub spec fn first_index<Label: Key>(labels: [Label], label: Label) -> Int {
+  labels.find_where(each => each == label) else labels.size
 }

@@ -1,0 +1,104 @@
+// The modules in core/ work on numbered groups and keys, and on places along one line. These lemmas
+// show that what they count is what the claims on the totals do. Nothing here is compiled.
+
+part of spanjoin
+
+// Two items' groups have the same number just if they're equal.
+spec fn have_same_groups<P: Point, Group: Key>(
+  one: Spans<P, Group>,
+  ones: [Stretch],
+  other: Spans<P, Group>,
+  others: [Stretch],
+) -> Bool {
+  ones.size == one.groups.size and others.size == other.groups.size and every i in 0..ones.size {
+    every j in 0..others.size {
+      (ones[i].group == others[j].group) == (one.groups[i] == other.groups[j])
+    }
+  }
+}
+
+proof fn same_time<P: Point, Group: Key, K: Key>(
+  left: Spans<P, Group>,
+  lefts: [Stretch],
+  keys: [K],
+  firsts: [Size],
+  owner: Int,
+  by_position: fn(Group, Int) -> Bool,
+  by_place: fn(Int) -> Bool,
+) {
+  require have_same_ends(lefts, left.spans), have_same_groups(left, lefts, left, lefts)
+  require keys.size == lefts.size, sums.are_first_indexes(firsts, keys), 0 <= owner < keys.size
+  require every index, stretch in lefts {
+    every position in stretch.start..stretch.end {
+      by_position(left.groups[index], position)
+        == by_place(timeline.place_of(stretch.group, position))
+    }
+  }
+
+  claim left.time_where(keys, keys[owner], by_position)
+    == measure.time_of_key(lefts, firsts, firsts[owner], by_place)
+
+  key = keys[owner]
+  first = firsts[owner]
+  prove every index in 0..lefts.size {
+    left.time_added(keys, key, index, by_position)
+      == measure.added_by(lefts, firsts, first, index, by_place)
+  } by {
+    group = left.groups[index]
+    prove every position in lefts[index].start..lefts[index].end {
+      left.is_counted_before(index, keys, key, group, position) == measure.is_taken(
+        lefts,
+        firsts,
+        first,
+        index,
+        timeline.place_of(lefts[index].group, position),
+      )
+    }
+
+    measure.positions_are_places(
+      lefts[index],
+      position => not left.is_counted_before(index, keys, key, group, position)
+        and by_position(group, position),
+      at => not measure.is_taken(lefts, firsts, first, index, at) and by_place(at),
+    )
+  }
+
+  sum_same(
+    range_list(0, lefts.size),
+    index => left.time_added(keys, key, index, by_position),
+    index => measure.added_by(lefts, firsts, first, index, by_place),
+  )
+}
+
+proof fn same_totals<P: Point, Group: Key, K: Key>(
+  left: Spans<P, Group>,
+  right: Spans<P, Group>,
+  lefts: [Stretch],
+  rights: [Stretch],
+  keys: [K],
+  firsts: [Size],
+  pieces: [timeline.Piece],
+) {
+  require have_same_ends(lefts, left.spans), have_same_groups(left, lefts, left, lefts)
+  require have_same_ends(rights, right.spans), have_same_groups(left, lefts, right, rights)
+  require keys.size == lefts.size, sums.are_first_indexes(firsts, keys)
+  require every piece in pieces { timeline.is_charged_rightly(piece, rights) }
+  require every stretch in rights { timeline.take_up(pieces, stretch) }
+  claim every index, key in keys {
+    first_index(keys, key) == firsts[index]
+      and left.whole_time(keys, key) == measure.time_of_key(lefts, firsts, firsts[index], _ => true)
+      and left.covered_time(keys, key, right)
+        == sums.covered_time(lefts, firsts, firsts[index], pieces)
+  } by {
+    same_time(left, lefts, keys, firsts, index, (_, _) => true, _ => true)
+    same_time(
+      left,
+      lefts,
+      keys,
+      firsts,
+      index,
+      (group, position) => right.covers(group, position),
+      at => timeline.hold(pieces, at),
+    )
+  }
+}
