@@ -15,6 +15,7 @@ pub data Inputs<P: Point, Group> {
   touching: Bool,
   span: Span<P>,
   keys: List<Text>,
+  causes: List<Int>,
   minimum: P.Length?,
 }
 
@@ -26,6 +27,7 @@ fn make_calls<P: Point, Group: Key + Copy>(inputs: Inputs<P, Group>) {
   _ = join_three_ways(left, right, inputs.rule, inputs.touching)
   _ = join_by_default(left, right)
   _ = left.totals(right, inputs.keys, inputs.minimum)
+  _ = left.totals_by_cause(right, inputs.keys, inputs.causes, inputs.minimum)
   _ = inputs.span.length()
   _ = round_trip(inputs.span.start)
 }

@@ -11,7 +11,7 @@ import ./core/largest
 import ./core/measure
 import ./core/rule as rules { Criteria }
 import ./core/span { checked_position, length_of }
-import ./core/split { Ledger }
+import ./core/split { Ledger, Share }
 import ./core/stretch { Stretch, have_same_ends, stretches }
 import ./core/summary
 import ./core/sums { Sum, first_indexes }
@@ -367,6 +367,32 @@ pub fn Spans.totals_by_cause<P: Point, Group: Key + Copy, K: Key + Copy, Cause: 
   minimum: P.Length? = none,
 ) -> List<SplitTotal<K, Cause, P.Length>>
     fails WrongKeyCount | WrongCauseCount | NegativeMinimum | TotalTooLong {
+  claim never panics
+  claim terminates
+  claim (fails WrongKeyCount) == (keys.size != @spans.size)
+  claim (fails WrongCauseCount) == (keys.size == @spans.size and causes.size != right.spans.size)
+
+  // Asking for causes changes nothing else.
+  claim if succeeds {
+    result.map(row => without_causes(row)) == @totals(right, keys, minimum)
+  }
+
+  claim if fails NegativeMinimum { @totals(right, keys, minimum) fails NegativeMinimum }
+  claim if fails TotalTooLong { index } {
+    @totals(right, keys, minimum) fails TotalTooLong { index: same } and same == index
+  }
+
+  // A row's causes add up to exactly its covered time.
+  claim if succeeds {
+    every row in result {
+      row.causes.sum(charge => charge.length.position()) == row.covered.position()
+    }
+  }
+
+  claim if succeeds {
+    every row in result { @are_charges_of(row.causes, keys, row.key, right, causes) }
+  }
+
   if keys.size != @spans.size { fail WrongKeyCount { keys: keys.size, items: @spans.size } }
   if causes.size != right.spans.size {
     fail WrongCauseCount { causes: causes.size, items: right.spans.size }
@@ -377,15 +403,40 @@ pub fn Spans.totals_by_cause<P: Point, Group: Key + Copy, K: Key + Copy, Cause: 
   ledger = Ledger(Timeline(pieces_of(rights)), first_indexes(causes))
   firsts = first_indexes(keys)
   found = sums.by_key(lefts, firsts, ledger.cover, least)
-  found.map(sum => {
-    Total { key, whole, covered, uncovered } = total<K, P.Length>(sum, keys)
-    charges = ledger.shares(sum.pieces).map(share => Charge {
-      cause: causes[share.cause],
-      length: length_of<P.Length>(Int(share.steps)),
-    })
 
-    SplitTotal { key, whole, covered, uncovered, causes: charges }
-  })
+  var rows = List<SplitTotal<K, Cause, P.Length>>()
+  for done, sum in found {
+    invariant rows.size == done
+    invariant every index, row in rows {
+      found[index].whole <= P.Length.greatest_position
+        and is_total_of(without_causes(row), found[index], keys)
+    }
+
+    invariant every row in rows {
+      row.causes.sum(charge => charge.length.position()) == row.covered.position()
+    }
+
+    invariant every row in rows { @are_charges_of(row.causes, keys, row.key, right, causes) }
+
+    Total { key, whole, covered, uncovered } = total<K, P.Length>(sum, keys)
+    shares = ledger.shares(sum.pieces)
+    proof measure.counted_once(
+      sum.pieces,
+      lefts,
+      firsts,
+      sum.key,
+      at => timeline.hold(ledger.cover.pieces, at),
+    )
+    charged = charges<Cause, P.Length>(shares, causes)
+    prove @are_charges_of(charged, keys, key, right, causes) by {
+      same_charges(self, right, lefts, rights, keys, firsts, causes, ledger, sum)
+      prove every index, cause in causes { first_index(causes, cause) == ledger.causes[index] }
+    }
+
+    rows.push(SplitTotal { key, whole, covered, uncovered, causes: charged })
+  }
+
+  rows
 }
 
 fn minimum_steps<Length: Point>(minimum: Length?) -> Int {
@@ -406,6 +457,29 @@ fn total<K: Copy, Length: Point>(sum: Sum, keys: [K]) -> Total<K, Length> {
     covered: length_of<Length>(Int(sum.covered)),
     uncovered: length_of<Length>(Int(sum.whole - sum.covered)),
   }
+}
+
+fn charges<Cause: Key + Copy, Length: Point>(
+  shares: [Share],
+  causes: [Cause],
+) -> List<Charge<Cause, Length>> {
+  from causes
+  proved require every share in shares {
+    share.cause < causes.size and 0 < share.steps <= Length.greatest_position
+  }
+
+  claim never panics
+  claim terminates
+  claim result.size == shares.size and every index, share in shares {
+    result[index].cause == causes[share.cause] and result[index].length.position() == share.steps
+  }
+
+  claim result.sum(charge => charge.length.position()) == shares.sum(share => share.steps)
+
+  shares.map(share => Charge {
+    cause: causes[share.cause],
+    length: length_of<Length>(Int(share.steps)),
+  })
 }
 
 fn criteria<Length: Point>(rule: Rule<Length>, touching: Bool) -> Criteria {
@@ -495,6 +569,74 @@ pub spec fn Spans.covered_time<P: Point, Group: Key, K: Key>(
   right: Spans<P, Group>,
 ) -> Int {
   @time_where(keys, key, (group, position) => right.covers(group, position))
+}
+
+// The part of that time which is charged to a cause.
+pub spec fn Spans.charged_time<P: Point, Group: Key, K: Key, Cause: Key>(
+  self,
+  keys: [K],
+  key: K,
+  right: Spans<P, Group>,
+  causes: [Cause],
+  cause: Cause,
+) -> Int {
+  @time_where(keys, key, (group, position) => right.blames(causes, cause, group, position))
+}
+
+// Whether this is the cause of the item that started first, of those that cover the position. A tie
+// goes to the lowest index.
+pub spec fn Spans.blames<P: Point, Group: Key, Cause: Key>(
+  self,
+  causes: [Cause],
+  cause: Cause,
+  group: Group,
+  position: Int,
+) -> Bool {
+  any first in 0..min(@spans.size, causes.size) {
+    causes[first] == cause
+      and @groups[first] == group
+      and @spans[first].holds(position)
+      and every other, each in @spans {
+        if @groups[other] == group and each.holds(position) {
+          (@spans[first].start.position(), first) <= (each.start.position(), other)
+        }
+      }
+  }
+}
+
+// The charges have each cause that's charged any of the key's time, once, with that time. They're
+// in order of length, longest first, and then of first appearance.
+pub spec fn Spans.are_charges_of<P: Point, Group: Key, K: Key, Cause: Key>(
+  self,
+  charges: [Charge<Cause, P.Length>],
+  keys: [K],
+  key: K,
+  right: Spans<P, Group>,
+  causes: [Cause],
+) -> Bool {
+  are_right = every charge in charges {
+    causes.has(charge.cause)
+      and charge.length.position() > 0
+      and charge.length.position() == @charged_time(keys, key, right, causes, charge.cause)
+  }
+
+  are_complete = every cause in causes {
+    @charged_time(keys, key, right, causes, cause) == 0
+      or any charge in charges { charge.cause == cause }
+  }
+
+  are_right and are_complete and every j, later in charges {
+    every earlier in charges[..j] {
+      (-earlier.length.position(), first_index(causes, earlier.cause))
+        < (-later.length.position(), first_index(causes, later.cause))
+    }
+  }
+}
+
+pub spec fn without_causes<K: Copy, Cause, Length: Point>(
+  row: SplitTotal<K, Cause, Length>,
+) -> Total<K, Length> {
+  Total { key: row.key, whole: row.whole, covered: row.covered, uncovered: row.uncovered }
 }
 
 // Goes through a key's spans a position at a time, and counts those that are new and pass a test.

@@ -48,6 +48,7 @@ pub fn Ledger.shares(self, own: [Piece]) -> List<Share> {
     @time_charged(cause, own) == 0 or any share in result { share.cause == cause }
   }
 
+  claim every share in result { share.steps <= result.sum(each => each.steps) }
   claim result.sum(share => share.steps) == time_where(own, at => hold(@cover.pieces, at))
   claim every j in 0..result.size {
     every i in 0..j {

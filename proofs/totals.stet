@@ -102,3 +102,105 @@ proof fn same_totals<P: Point, Group: Key, K: Key>(
     )
   }
 }
+
+proof fn same_charges<P: Point, Group: Key, K: Key, Cause: Key>(
+  left: Spans<P, Group>,
+  right: Spans<P, Group>,
+  lefts: [Stretch],
+  rights: [Stretch],
+  keys: [K],
+  firsts: [Size],
+  causes: [Cause],
+  ledger: Ledger,
+  sum: Sum,
+) {
+  require have_same_ends(lefts, left.spans), have_same_groups(left, lefts, left, lefts)
+  require have_same_ends(rights, right.spans), have_same_groups(left, lefts, right, rights)
+  require keys.size == lefts.size, sums.are_first_indexes(firsts, keys)
+  require causes.size == rights.size, sums.are_first_indexes(ledger.causes, causes)
+  require every piece in ledger.cover.pieces { timeline.is_charged_rightly(piece, rights) }
+  require every stretch in rights { timeline.take_up(ledger.cover.pieces, stretch) }
+  require sums.is_sum_of(sum, lefts, firsts, ledger.cover.pieces)
+  claim every index, cause in causes {
+    left.charged_time(keys, keys[sum.key], right, causes, cause)
+      == ledger.time_charged(ledger.causes[index], sum.pieces)
+  } by {
+    pieces = split.charged_to(ledger.causes[index], ledger.cover.pieces, ledger.causes)
+    prove every own, stretch in lefts {
+      every position in stretch.start..stretch.end {
+        right.blames(causes, cause, left.groups[own], position)
+          == timeline.hold(pieces, timeline.place_of(stretch.group, position))
+      }
+    } by {
+      same_blame(right, rights, causes, ledger, index, left.groups[own], stretch)
+    }
+
+    measure.counted_once(sum.pieces, lefts, firsts, sum.key, at => timeline.hold(pieces, at))
+    same_time(
+      left,
+      lefts,
+      keys,
+      firsts,
+      sum.key,
+      (group, position) => right.blames(causes, cause, group, position),
+      at => timeline.hold(pieces, at),
+    )
+  }
+}
+
+// `stretch` is a left item's, and `group` is its group.
+proof fn same_blame<P: Point, Group: Key, Cause: Key>(
+  right: Spans<P, Group>,
+  rights: [Stretch],
+  causes: [Cause],
+  ledger: Ledger,
+  index: Int,
+  group: Group,
+  stretch: Stretch,
+) {
+  require have_same_ends(rights, right.spans), causes.size == rights.size, 0 <= index < causes.size
+  require every other, each in rights {
+    (each.group == stretch.group) == (right.groups[other] == group)
+  }
+
+  require sums.are_first_indexes(ledger.causes, causes)
+  require every piece in ledger.cover.pieces { timeline.is_charged_rightly(piece, rights) }
+  require every each in rights { timeline.take_up(ledger.cover.pieces, each) }
+  claim every position in stretch.start..stretch.end {
+    right.blames(causes, causes[index], group, position) == timeline.hold(
+      split.charged_to(ledger.causes[index], ledger.cover.pieces, ledger.causes),
+      timeline.place_of(stretch.group, position),
+    )
+  } by {
+    at = timeline.place_of(stretch.group, position)
+    prove every other, each in rights {
+      measure.includes(each, at)
+        == (right.groups[other] == group and right.spans[other].holds(position))
+    }
+
+    if ledger.cover.pieces.first_where(piece => piece.start <= at < piece.end) is some(piece) {
+      prove measure.includes(rights[piece.index], at)
+      prove every other, each in right.spans {
+        if right.groups[other] == group and each.holds(position) {
+          (right.spans[piece.index].start.position(), piece.index) <= (each.start.position(), other)
+        }
+      }
+
+      prove right.blames(causes, causes[index], group, position)
+        == (causes[piece.index] == causes[index])
+      prove every other in ledger.cover.pieces {
+        if other.start <= at < other.end { other == piece }
+      }
+    } else {
+      prove every each in rights { not measure.includes(each, at) }
+    }
+  }
+}
+
+spec fn is_total_of<K: Key, Length: Point>(row: Total<K, Length>, sum: Sum, keys: [K]) -> Bool {
+  sum.key < keys.size
+    and row.key == keys[sum.key]
+    and row.whole.position() == sum.whole
+    and row.covered.position() == sum.covered
+    and row.uncovered.position() == sum.whole - sum.covered
+}
