@@ -4,7 +4,10 @@
 
 import time { Date }
 import ./core/counting { one_for_each }
-import ./spanjoin { NegativeMinimum, Pair, Point, Rule, Span, Spans, grouped_spans, spans }
+import ./spanjoin {
+  Coverage, NegativeMinimum, Pair, Point, Rule, Span, Spans, SplitTotal, Total, grouped_spans,
+  spans,
+}
 
 pub data Item<P: Point, Group> { start: P, end: P, group: Group }
 
@@ -26,10 +29,12 @@ fn make_calls<P: Point, Group: Key + Copy>(inputs: Inputs<P, Group>) {
   _ = left.coverage(right)
   _ = join_three_ways(left, right, inputs.rule, inputs.touching)
   _ = join_by_default(left, right)
-  _ = left.totals(right, inputs.keys, inputs.minimum)
+  _ = total_and_cut(left, right, inputs.keys, inputs.minimum)
+  _ = total_by_default(left, right, inputs.keys, inputs.causes)
   _ = left.totals_by_cause(right, inputs.keys, inputs.causes, inputs.minimum)
   _ = inputs.span.length()
   _ = round_trip(inputs.span.start)
+  _ = greatest<P>()
 }
 
 // The other claims are about positions, so they only mean what they seem to if these hold.
@@ -39,6 +44,14 @@ fn round_trip<P: Point>(point: P) -> P {
   claim every other: P { (point < other) == (point.position() < other.position()) }
 
   P.at(point.position())
+}
+
+// A total fails if it's over `greatest_position`, so that has to be just what the type can hold.
+fn greatest<P: Point>() -> P {
+  claim never panics
+  claim every other: P { other <= result }
+
+  P.at(P.greatest_position)
 }
 
 data Answers<P: Point> { pairs: List<Pair<P>>, counts: List<Int>, largest: List<Pair<P>?> }
@@ -113,6 +126,124 @@ proof fn one_pair_for_each<P: Point>(pairs: [Pair<P>], left: Int, are_matches: [
   claim pairs.count(pair => pair.left == left) == are_matches.count(is_match => is_match)
 
   one_for_each(pairs.filter(pair => pair.left == left).map(pair => Int(pair.right)), are_matches)
+}
+
+// A row's lengths agree with the pieces that `coverage` gives its items.
+fn total_and_cut<P: Point, Group: Key + Copy>(
+  left: Spans<P, Group>,
+  right: Spans<P, Group>,
+  keys: [Text],
+  minimum: P.Length?,
+) -> (List<Total<Text, P.Length>>, List<Coverage<P>>) {
+  claim if succeeds {
+    every row in result.0 {
+      row.covered.position() == time_in(result.1.map(each => each.covered), left, keys, row.key)
+        and row.uncovered.position()
+          == time_in(result.1.map(each => each.uncovered), left, keys, row.key)
+    }
+  }
+
+  rows = left.totals(right, keys, minimum)
+  pieces = left.coverage(right)
+  spec covered = pieces.map(each => each.covered)
+  spec uncovered = pieces.map(each => each.uncovered)
+  prove every key in keys {
+    left.covered_time(keys, key, right) == time_in(covered, left, keys, key)
+      and left.whole_time(keys, key)
+        == left.covered_time(keys, key, right) + time_in(uncovered, left, keys, key)
+  } by {
+    pieces_add_up(left, right, keys, key, covered, uncovered)
+  }
+
+  (rows, pieces)
+}
+
+// The time that's in any of a key's pieces, counting it once in each group. `pieces` has a list for
+// each item.
+spec fn time_in<P: Point, Group: Key>(
+  pieces: [List<Span<P>>],
+  left: Spans<P, Group>,
+  keys: [Text],
+  key: Text,
+) -> Int {
+  left.time_where(keys, key, (group, position) => is_in(pieces, left, keys, key, group, position))
+}
+
+spec fn is_in<P: Point, Group: Key>(
+  pieces: [List<Span<P>>],
+  left: Spans<P, Group>,
+  keys: [Text],
+  key: Text,
+  group: Group,
+  position: Int,
+) -> Bool {
+  any index in 0..min(pieces.size, keys.size) {
+    keys[index] == key
+      and left.includes(index, group, position)
+      and pieces[index].count(piece => piece.holds(position)) > 0
+  }
+}
+
+proof fn pieces_add_up<P: Point, Group: Key>(
+  left: Spans<P, Group>,
+  right: Spans<P, Group>,
+  keys: [Text],
+  key: Text,
+  covered: [List<Span<P>>],
+  uncovered: [List<Span<P>>],
+) {
+  require keys.size == left.item_count(), covered.size == keys.size, uncovered.size == keys.size
+  require every index in 0..keys.size {
+    every group: Group {
+      every position: Int {
+        if left.includes(index, group, position) {
+          covered[index].count(piece => piece.holds(position)) == Int(right.covers(group, position))
+            and uncovered[index].count(piece => piece.holds(position))
+              == Int(not right.covers(group, position))
+        }
+      }
+    }
+  }
+
+  claim left.covered_time(keys, key, right) == time_in(covered, left, keys, key)
+  claim left.whole_time(keys, key)
+    == left.covered_time(keys, key, right) + time_in(uncovered, left, keys, key)
+
+  spanjoin.opposites_add_up(
+    left,
+    keys,
+    key,
+    (group, position) => right.covers(group, position),
+    (group, position) => is_in(uncovered, left, keys, key, group, position),
+  )
+  spanjoin.opposites_add_up(
+    left,
+    keys,
+    key,
+    (group, position) => is_in(covered, left, keys, key, group, position),
+    (group, position) => is_in(uncovered, left, keys, key, group, position),
+  )
+}
+
+// With the minimum left out, nobody is missing from the answer.
+fn total_by_default<P: Point, Group: Key + Copy>(
+  left: Spans<P, Group>,
+  right: Spans<P, Group>,
+  keys: [Text],
+  causes: [Int],
+) -> (List<Total<Text, P.Length>>, List<SplitTotal<Text, Int, P.Length>>) {
+  claim never (fails NegativeMinimum)
+  claim if succeeds {
+    every key in keys {
+      any row in result.0 { row.key == key }
+    }
+  }
+
+  claim if succeeds {
+    result.1.map(row => spanjoin.without_causes(row)) == result.0
+  }
+
+  (left.totals(right, keys), left.totals_by_cause(right, keys, causes))
 }
 
 // The claim on `length()` is in positions, and lets it panic. These say that it returns whenever

@@ -556,6 +556,16 @@ pub spec fn Spans.covers<P: Point, Group: Key>(self, group: Group, position: Int
   any index in 0..@spans.size { @groups[index] == group and @spans[index].holds(position) }
 }
 
+// Whether the item at `index` is of this group, and has the position in its span.
+pub spec fn Spans.includes<P: Point, Group: Key>(
+  self,
+  index: Int,
+  group: Group,
+  position: Int,
+) -> Bool {
+  0 <= index < @spans.size and @groups[index] == group and @spans[index].holds(position)
+}
+
 // The time that a key's spans take up.
 pub spec fn Spans.whole_time<P: Point, Group: Key, K: Key>(self, keys: [K], key: K) -> Int {
   @time_where(keys, key, (_, _) => true)
@@ -593,14 +603,11 @@ pub spec fn Spans.blames<P: Point, Group: Key, Cause: Key>(
   position: Int,
 ) -> Bool {
   any first in 0..min(@spans.size, causes.size) {
-    causes[first] == cause
-      and @groups[first] == group
-      and @spans[first].holds(position)
-      and every other, each in @spans {
-        if @groups[other] == group and each.holds(position) {
-          (@spans[first].start.position(), first) <= (each.start.position(), other)
-        }
+    causes[first] == cause and @includes(first, group, position) and every other, each in @spans {
+      if @includes(other, group, position) {
+        (@spans[first].start.position(), first) <= (each.start.position(), other)
       }
+    }
   }
 }
 
@@ -675,7 +682,7 @@ pub spec fn Spans.is_counted_before<P: Point, Group: Key, K: Key>(
   position: Int,
 ) -> Bool {
   any index in 0..min(end, min(@spans.size, keys.size)) {
-    keys[index] == key and @groups[index] == group and @spans[index].holds(position)
+    keys[index] == key and @includes(index, group, position)
   }
 }
 

@@ -146,7 +146,7 @@ pub proof fn shared_is_counted(pieces: [Piece], other: Piece) {
 }
 
 // `after` passes what `before` does, and also what `added` does from `start` up to `end`.
-proof fn one_more_range(
+pub proof fn one_more_range(
   from: Int,
   to: Int,
   start: Int,

@@ -204,3 +204,50 @@ spec fn is_total_of<K: Key, Length: Point>(row: Total<K, Length>, sum: Sum, keys
     and row.covered.position() == sum.covered
     and row.uncovered.position() == sum.whole - sum.covered
 }
+
+// If each position in a key's spans passes just one of two tests, their times add up to the whole.
+internal proof fn opposites_add_up<P: Point, Group: Key, K: Key>(
+  left: Spans<P, Group>,
+  keys: [K],
+  key: K,
+  one: fn(Group, Int) -> Bool,
+  other: fn(Group, Int) -> Bool,
+) {
+  require every index, own in keys {
+    every group: Group {
+      every position: Int {
+        if own == key and left.includes(index, group, position) {
+          one(group, position) != other(group, position)
+        }
+      }
+    }
+  }
+
+  claim left.time_where(keys, key, one) + left.time_where(keys, key, other)
+    == left.whole_time(keys, key)
+
+  prove every index in 0..left.spans.size {
+    left.time_added(keys, key, index, one) + left.time_added(keys, key, index, other)
+      == left.time_added(keys, key, index, (_, _) => true)
+  } by {
+    if index < keys.size and keys[index] == key {
+      group = left.groups[index]
+      (start, end) = (left.spans[index].start.position(), left.spans[index].end.position())
+      prove every position in start..end {
+        left.includes(index, group, position) and one(group, position) != other(group, position)
+      }
+
+      measure.one_more_range(
+        start,
+        end,
+        start,
+        end,
+        position => not left.is_counted_before(index, keys, key, group, position)
+          and one(group, position),
+        position => not left.is_counted_before(index, keys, key, group, position)
+          and other(group, position),
+        position => not left.is_counted_before(index, keys, key, group, position),
+      )
+    }
+  }
+}
