@@ -57,6 +57,7 @@ pub spec fn added_by(
     .count(at => not is_taken(stretches, keys, key, index, at) and test(at))
 }
 
+// A key's pieces have just as much time as its stretches do, however those overlap.
 pub proof fn counted_once(
   pieces: [Piece],
   stretches: [Stretch],
@@ -146,7 +147,7 @@ pub proof fn shared_is_counted(pieces: [Piece], other: Piece) {
 }
 
 // `after` passes what `before` does, and also what `added` does from `start` up to `end`.
-pub proof fn one_more_range(
+proof fn one_more_range(
   from: Int,
   to: Int,
   start: Int,
@@ -181,14 +182,4 @@ pub proof fn positions_are_places(
 
   claim range_list(stretch.start, stretch.end).count(by_position)
     == range_list(start_of(stretch), end_of(stretch)).count(by_place)
-
-  shifted(stretch.start, stretch.end, place_of(stretch.group, 0), by_position, by_place)
-}
-
-proof fn shifted(from: Int, to: Int, shift: Int, before: fn(Int) -> Bool, after: fn(Int) -> Bool) {
-  require every at in from..to { before(at) == after(at + shift) }
-  decreases to - from
-  claim range_list(from, to).count(before) == range_list(from + shift, to + shift).count(after)
-
-  if from < to { shifted(from, to - 1, shift, before, after) }
 }

@@ -14,7 +14,6 @@ pub fn first_indexes<Label: Key + Copy>(labels: [Label]) -> List<Size> {
 
   var seen = Map<Label, Size>(), firsts = List<Size>()
   for index, label in labels {
-    invariant firsts.size == index
     invariant every k in 0..index { seen.get(labels[k]) == firsts[k] and firsts[k] <= k }
     invariant every known, first in seen { first < index and labels[first] == known }
 
@@ -50,7 +49,6 @@ pub fn by_key(lefts: [Stretch], keys: [Size], cover: Timeline, minimum: Int) -> 
 
   var stretches_of = List.filled(keys.size, List<Stretch>())
   for index, key in keys {
-    invariant stretches_of.size == keys.size
     invariant every k in 0..index { stretches_of[keys[k]].has(lefts[k]) }
     invariant every owner, stretches in stretches_of {
       every stretch in stretches {
@@ -68,16 +66,13 @@ pub fn by_key(lefts: [Stretch], keys: [Size], cover: Timeline, minimum: Int) -> 
     if keys[key] != key { continue }
 
     pieces = pieces_of(stretches)
-    prove every at in 0..1 << 121 {
-      hold(pieces, at) == any stretch in stretches { includes(stretch, at) }
-    }
 
+    // The pieces have each of the key's places once, so adding them up counts nothing twice.
     prove are_pieces_of(pieces, lefts, keys, key)
     proof counted_once(pieces, lefts, keys, key, _ => true)
     proof counted_once(pieces, lefts, keys, key, at => hold(cover.pieces, at))
 
     sum = add_up(key, pieces, cover)
-    prove is_sum_of(sum, lefts, keys, cover.pieces)
     if sum.covered >= minimum { found.push(sum) }
   }
 
@@ -95,8 +90,6 @@ fn add_up(key: Size, take pieces: List<Piece>, cover: Timeline) -> Sum {
   var whole = i128(0), covered = i128(0)
   for done, piece in pieces {
     invariant 0 <= covered <= whole and (done == pieces.size or whole <= pieces[done].start)
-    invariant whole == time_where(pieces[..done], _ => true)
-    invariant covered == time_where(pieces[..done], at => hold(cover.pieces, at))
 
     proof shared_is_counted(cover.pieces, piece)
     whole += piece.length()

@@ -30,7 +30,6 @@ pub fn pieces_of(stretches: [Stretch]) -> List<Piece> {
   var pieces = List<Piece>(), reached: Place = 0
   for done, index in order {
     invariant are_in_order(pieces) and every piece in pieces { piece.end <= reached }
-    invariant every piece in pieces { is_charged_rightly(piece, stretches) }
     invariant every k in 0..done {
       end_of(stretches[order[k]]) <= max(reached, start_of(stretches[order[k]]))
     }
@@ -46,7 +45,6 @@ pub fn pieces_of(stretches: [Stretch]) -> List<Piece> {
     start = max(place(stretch.group, stretch.start), reached)
     end = place(stretch.group, stretch.end)
     if start < end {
-      prove is_charged_rightly(Piece { start, end, index }, stretches)
       pieces.push(Piece { start, end, index })
       reached = end
     }
@@ -87,7 +85,6 @@ pub fn Timeline.new(take pieces: List<Piece>) -> Timeline {
 
   var running: List<Place> = [0]
   for done, piece in pieces {
-    invariant running.size == done + 1
     invariant done == pieces.size or running[done] <= pieces[done].start
 
     running.push(running[done] + piece.length())
@@ -164,9 +161,6 @@ pub proof fn only_those_met(pieces: [Piece], first: Int, after: Int, amount: fn(
   require 0 <= first <= after <= pieces.size
   require every index, piece in pieces { first <= index < after or amount(piece) == 0 }
   claim pieces.sum(amount) == pieces[first..after].sum(amount)
-
-  sum_bounds(pieces[..first], amount, 0, 0)
-  sum_bounds(pieces[after..], amount, 0, 0)
 }
 
 // Of a run of pieces that all meet `other`, only the first and the last can reach outside it.

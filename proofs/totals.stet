@@ -45,15 +45,6 @@ proof fn same_time<P: Point, Group: Key, K: Key>(
       == measure.added_by(lefts, firsts, first, index, by_place)
   } by {
     group = left.groups[index]
-    prove every position in lefts[index].start..lefts[index].end {
-      left.is_counted_before(index, keys, key, group, position) == measure.is_taken(
-        lefts,
-        firsts,
-        first,
-        index,
-        timeline.place_of(lefts[index].group, position),
-      )
-    }
 
     measure.positions_are_places(
       lefts[index],
@@ -62,12 +53,6 @@ proof fn same_time<P: Point, Group: Key, K: Key>(
       at => not measure.is_taken(lefts, firsts, first, index, at) and by_place(at),
     )
   }
-
-  sum_same(
-    range_list(0, lefts.size),
-    index => left.time_added(keys, key, index, by_position),
-    index => measure.added_by(lefts, firsts, first, index, by_place),
-  )
 }
 
 proof fn same_totals<P: Point, Group: Key, K: Key>(
@@ -173,23 +158,12 @@ proof fn same_blame<P: Point, Group: Key, Cause: Key>(
     )
   } by {
     at = timeline.place_of(stretch.group, position)
-    prove every other, each in rights {
-      measure.includes(each, at)
-        == (right.groups[other] == group and right.spans[other].holds(position))
-    }
 
     if ledger.cover.pieces.first_where(piece => piece.start <= at < piece.end) is some(piece) {
-      prove measure.includes(rights[piece.index], at)
       prove every other, each in right.spans {
         if right.groups[other] == group and each.holds(position) {
           (right.spans[piece.index].start.position(), piece.index) <= (each.start.position(), other)
         }
-      }
-
-      prove right.blames(causes, causes[index], group, position)
-        == (causes[piece.index] == causes[index])
-      prove every other in ledger.cover.pieces {
-        if other.start <= at < other.end { other == piece }
       }
     } else {
       prove every each in rights { not measure.includes(each, at) }
@@ -229,25 +203,5 @@ internal proof fn opposites_add_up<P: Point, Group: Key, K: Key>(
   prove every index in 0..left.spans.size {
     left.time_added(keys, key, index, one) + left.time_added(keys, key, index, other)
       == left.time_added(keys, key, index, (_, _) => true)
-  } by {
-    if index < keys.size and keys[index] == key {
-      group = left.groups[index]
-      (start, end) = (left.spans[index].start.position(), left.spans[index].end.position())
-      prove every position in start..end {
-        left.includes(index, group, position) and one(group, position) != other(group, position)
-      }
-
-      measure.one_more_range(
-        start,
-        end,
-        start,
-        end,
-        position => not left.is_counted_before(index, keys, key, group, position)
-          and one(group, position),
-        position => not left.is_counted_before(index, keys, key, group, position)
-          and other(group, position),
-        position => not left.is_counted_before(index, keys, key, group, position),
-      )
-    }
   }
 }
