@@ -145,30 +145,43 @@ These are proved for lists of any size:
 - `spans` and `grouped_spans` keep what your functions return. They fail only if an item ends before
   it starts, and then name the first such item. `pairs`, `counts` and `largest_overlaps` fail only
   for a negative minimum.
-- Those five calls and `coverage` always come to an end, and never panic, unless memory runs out.
+- `totals` has one row for each key that meets the minimum, in order of first appearance, and no
+  others. With the minimum left out, every key has a row.
+- A row's lengths are what you'd get by counting each point of its items' spans once in each group.
+  They agree with those items' pieces from `coverage`, and covered plus uncovered is the whole.
+- Each cause has just the time in which its item was the first to have started, with a tie going to
+  the lowest index. A row lists each that has any, once and in the order above, and they add up to
+  its covered time. Given one cause for each item, `totals_by_cause` otherwise returns the same rows
+  as `totals`, or fails in the same way.
+- The totals fail only for the wrong number of keys or causes, a negative minimum, or a row that
+  meets the minimum and doesn't fit its type.
+- Every call in the table always comes to an end, and never panics, unless memory runs out.
 - `length()` returns the end minus the start whenever that fits its type, as it always does for
   Moments and Dates.
 
 These are checked on every call, which panics if they don't hold:
 - Each point and minimum that's used comes back unchanged from its position.
-- The answer of `length()` is exact, so one that doesn't fit is never returned.
+- The answer of `length()` is exact, and so is a total in a `Length` of your own. One that doesn't
+  fit is never returned.
 
 Where the proofs stop:
-- They're checked for the four built-in types of point, each with one type of group and with
-  functions that read a field (proved.stet). They take std's claims, as on its sorts, as given.
+- They're checked for the four built-in types of point, each with one type of group, key and cause,
+  and with functions that read a field (proved.stet). They take std's claims, as on its sorts, as
+  given.
 - Nothing checks that a `Point` of your own has its positions in the right order, or in the steps of
   its `Length`, or that your own functions return. To prove that a call can't panic with your types,
   put `claim never panics` on the function that makes it. The stricter line `must not panic` rejects
   these calls.
 
-`stet add` reports 6 calls of `panic` and 10 unproved guards, since it counts them without the
+`stet add` reports 6 calls of `panic` and 32 unproved guards, since it counts them without the
 package's full proofs. Those guards are still checked at run time. With the built-in types, the
 proofs above show that none of them can fail, and that only `length()` can reach a `panic`.
 
 These are only tested:
 - The speed. tests/speed.tests counts each call's steps on lists of 32,768 items, in several shapes
   and under every rule, and fails at a few times what they take today. That's also what checks that
-  counts and largest overlaps don't build the pairs.
-- One `Point` of a caller's own. Like the built-in ones, it's run through each join and `coverage`,
-  and compared with a version that checks every combination.
+  counts, largest overlaps and totals don't build the pairs.
+- A `Point` of a caller's own. Like the built-in ones, it's run through each join, `coverage` and
+  the totals, and compared with a version that checks every combination.
+- That `TotalTooLong` names the first row that doesn't fit, if there are several.
 - That a faulty `Point` is refused wherever it's passed, and a sound one isn't.
