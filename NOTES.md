@@ -42,4 +42,4 @@ None.
 - A list with groups can only be joined to another whose groups have the same type.
 - If a call for totals has several faults, it reports the first of these: the number of keys, the
   number of causes, a negative minimum, a total that doesn't fit.
-- `TotalTooLong` is about the first row that doesn't fit, and gives the index of that row's first item.
+- `TotalTooLong` is about the first row that doesn't fit, and gives the index of its first item.

@@ -116,7 +116,7 @@ be of any type that a group can.
 - `minimum` keeps only the rows whose `covered` is that much or more. A negative one fails with
   `NegativeMinimum`.
 - If a length in a row to be returned doesn't fit a built-in type, the call fails with
-  `TotalTooLong`. With a `Length` of your own it panics instead, unless that type's `Point` line
+  `TotalTooLong`. With a `Length` of your own it may panic instead, unless that type's `Point` line
   says how much it holds, as in `greatest_position = 127`.
 
 ## Speed
@@ -124,12 +124,12 @@ For n items, each call takes about n log n steps, plus the size of its answer. S
 overlaps and plain totals stay fast even if everything overlaps.
 
 The exception is `totals_by_cause`. For each left item of a row that's returned, it takes up to log n
-more steps for each different cause, or for each right item that it meets, whichever there are fewer
-of. So it's fast if either number is small. At worst, with many causes and everything overlapping,
+more steps for each different cause in the whole right list, or for each right item that it meets,
+whichever there are fewer of. So it's fast if either number is small. At worst, when both are large,
 that's the left list's size times the number of causes times log n.
 
 With a million unsorted items on each side, test/large.stet measured at most about 3.5 s for
-`totals_by_cause`, 3 s for `largest_overlaps` and 2 s for `totals`, and under 1 s for each other call.
+`totals_by_cause`, 3 s for `largest_overlaps` and 2 s for `totals`. Each other call took under 1 s.
 
 ## What's proved and what's tested
 These are proved for lists of any size:
