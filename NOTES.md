@@ -1,7 +1,10 @@
 # Notes
 
 ## Open questions about the spec
-None.
+- **Which cause is a short gap charged to?** The ticket counts it as covered in totals of either
+  kind, and rule 11 has the causes add up to the covered time, but no outage covers a gap. Today all
+  of it goes to the cause that's charged for the time directly before it, as if that outage hadn't
+  ended yet. It could instead go to the outage that follows, or be listed apart from the causes.
 
 ## Rules that must always hold
 1. I get exactly the pairs that checking every combination would find, each listed once.
@@ -17,7 +20,7 @@ None.
 8. Every call ends. None panics, except for a single span's length that doesn't fit its type, a total
    that doesn't fit a length type of my own, or a point of my own type that doesn't come back from
    its position.
-9. No point or minimum of mine is ever rounded or moved.
+9. No point, minimum or shortest gap of mine is ever rounded or moved.
 10. Within a group, no time is counted twice or missed: a row's lengths agree with its items' pieces,
     and covered plus uncovered is exactly the whole.
 11. A row's causes add up to exactly its covered time, and asking for causes changes nothing else in
@@ -25,6 +28,9 @@ None.
 12. I never get a wrong total. If a length in a row that I'd get doesn't fit its built-in type, the
     call fails with an error. Huge spans, and rows that the minimum leaves out, don't make it fail.
 13. Keys or causes that don't go one to an item are refused.
+14. Time that no outage covers counts as covered only if it's in a gap that's shorter than the length
+    I gave, and then it always does.
+15. Giving a greater length never makes my covered time less, and never changes a row's whole.
 
 ## Other rules
 - The rule for matching doesn't decide what's covered. Any span of the same group covers, however
@@ -43,3 +49,4 @@ None.
 - If a call for totals has several faults, it reports the first of these: the number of keys, the
   number of causes, a negative minimum, a total that doesn't fit.
 - `TotalTooLong` is about the first row that doesn't fit, and gives the index of its first item.
+- A negative shortest gap is refused as it's made, so before any fault of the call that it's for.
