@@ -28,6 +28,11 @@ pub type Spans<P: Point, Group = ()> { spans: List<Span<P>>, groups: List<Group>
   where groups.size == spans.size
   claim every each in @spans { each.start.position() <= each.end.position() }
 
+// A gap between right items that's shorter than this counts as covered. Make one with
+// `shortest_gap`. It's checked there, so that the calls which take one can't fail because of it.
+pub type ShortestGap<Length: Point> { length: Length }
+  claim @length.position() >= 0
+
 // The item at this index ends before it starts.
 pub data BackwardSpan { index: Size }
 
@@ -41,6 +46,13 @@ pub data NegativeMinimum {}
 
 NegativeMinimum is Shown {
   fn text(self) -> Text { "the minimum shared length is negative" }
+}
+
+// `shortest_gap` was given a length below zero.
+pub data NegativeGap {}
+
+NegativeGap is Shown {
+  fn text(self) -> Text { "the shortest gap is negative" }
 }
 
 // There has to be one key for each left item.
@@ -130,6 +142,19 @@ pub fn grouped_spans<Item, P: Point, Group: Key + Copy>(
   if backward is some(index) { fail BackwardSpan { index } }
 
   Spans { spans: all, groups: items.map(group) }
+}
+
+// The shortest gap that stays uncovered, for `coverage` and the totals. A gap runs from one stretch
+// of a group's covered time to the next, and is measured whole, wherever a left item starts or
+// ends.
+pub fn shortest_gap<Length: Point>(length: Length) -> ShortestGap<Length> fails NegativeGap {
+  claim never panics
+  claim terminates
+  claim fails == (length.position() < 0)
+  claim if succeeds { gap_steps(result) == length.position() }
+
+  if checked_position(length) < 0 { fail NegativeGap {} }
+  ShortestGap { length }
 }
 
 // Returns every pair of an item of this list and one of `right` that match, in order of left index
@@ -265,21 +290,22 @@ pub fn Spans.largest_overlaps<P: Point, Group: Key + Copy>(
 }
 
 // Cuts each item of this list into the pieces that some item of `right` in its group covers, and
-// the remainders that none does.
+// the remainders that none does. A gap that's shorter than `gap` counts as covered.
 pub fn Spans.coverage<P: Point, Group: Key + Copy>(
   self,
   right: Spans<P, Group>,
+  gap: ShortestGap<P.Length>? = none,
 ) -> List<Coverage<P>> {
   claim never panics
   claim terminates
   claim result.size == @spans.size
 
   // Each position in an item's span is in exactly one piece, which is a covered one if and only if
-  // something covers that position. No piece reaches outside the span.
+  // that position counts as covered. No piece reaches outside the span.
   claim every index, pieces in result {
     every position: Int {
       is_inside = @spans[index].holds(position)
-      is_covered = right.covers(@groups[index], position)
+      is_covered = right.counts_as_covered(@groups[index], position, gap_steps(gap))
       pieces.covered.count(piece => piece.holds(position)) == Int(is_inside and is_covered)
         and pieces.uncovered.count(piece => piece.holds(position))
           == Int(is_inside and not is_covered)
@@ -292,7 +318,7 @@ pub fn Spans.coverage<P: Point, Group: Key + Copy>(
   }
 
   (lefts, rights) = line_up(self, right)
-  cover.coverage<P>(lefts, rights)
+  cover.coverage<P>(lefts, rights, shortest_steps(gap))
 }
 
 // Returns a row for each different key, in order of first appearance. `keys` has one for each item
@@ -445,6 +471,10 @@ fn minimum_steps<Length: Point>(minimum: Length?) -> Int {
   steps
 }
 
+fn shortest_steps<Length: Point>(gap: ShortestGap<Length>?) -> Int {
+  if gap is some(shortest) { shortest.length.position() } else { 0 }
+}
+
 fn total<K: Copy, Length: Point>(sum: Sum, keys: [K]) -> Total<K, Length> {
   from keys
 
@@ -554,6 +584,30 @@ pub spec fn Spans.has_shared_stretch<P: Point, Group>(
 // Whether some item of this group has the position in its span.
 pub spec fn Spans.covers<P: Point, Group: Key>(self, group: Group, position: Int) -> Bool {
   any index in 0..@spans.size { @groups[index] == group and @spans[index].holds(position) }
+}
+
+// Whether the position is covered, or is between two items of this group that are less than
+// `shortest` apart. Any gap that it's in is then at least as short.
+pub spec fn Spans.counts_as_covered<P: Point, Group: Key>(
+  self,
+  group: Group,
+  position: Int,
+  shortest: Int,
+) -> Bool {
+  @covers(group, position) or any before in 0..@spans.size {
+    any after in 0..@spans.size {
+      (end, start) = (@spans[before].end.position(), @spans[after].start.position())
+      @takes_time(before, group)
+        and @takes_time(after, group)
+        and end <= position < start
+        and start - end < shortest
+    }
+  }
+}
+
+// Whether the item at `index` is of this group, and isn't an instant.
+pub spec fn Spans.takes_time<P: Point, Group: Key>(self, index: Int, group: Group) -> Bool {
+  0 <= index < @spans.size and @groups[index] == group and @spans[index].steps() > 0
 }
 
 // Whether the item at `index` is of this group, and has the position in its span.
@@ -688,6 +742,10 @@ pub spec fn Spans.is_counted_before<P: Point, Group: Key, K: Key>(
 
 pub spec fn steps_in<Length: Point>(minimum: Length?) -> Int {
   if minimum is some(length) { length.position() } else { 0 }
+}
+
+pub spec fn gap_steps<Length: Point>(gap: ShortestGap<Length>?) -> Int {
+  if gap is some(shortest) { shortest.length.position() } else { 0 }
 }
 
 // Where a key or a cause first appears.

@@ -7,16 +7,18 @@ import ./stretch { Stretch }
 // turns along the span. No piece is empty, so an instant has none.
 pub data Coverage<P: Point> { covered: List<Span<P>> = [], uncovered: List<Span<P>> = [] }
 
-pub fn coverage<P: Point>(lefts: [Stretch], rights: [Stretch]) -> List<Coverage<P>> {
+// A gap between right stretches counts as covered if it has fewer steps than `shortest`.
+pub fn coverage<P: Point>(lefts: [Stretch], rights: [Stretch], shortest: Int) -> List<Coverage<P>> {
   claim result.size == lefts.size
   claim every index, left in lefts { is_cut(result[index], left, left.end, rights) }
 
-  blocks = merged(rights)
+  blocks = merged(rights, shortest)
   lefts.map(left => cut<P>(left, blocks))
 }
 
 // All that the stretches cover, in order, as blocks with a gap between any two of a group.
-fn merged(stretches: [Stretch]) -> List<Stretch> {
+// Gaps of fewer steps than `shortest` are filled in.
+fn merged(stretches: [Stretch], shortest: Int) -> List<Stretch> {
   claim never panics
   claim terminates
   claim are_blocks(result)
@@ -44,7 +46,7 @@ fn merged(stretches: [Stretch]) -> List<Stretch> {
 
     if edit blocks.last() is some(last)
         and last.group == stretch.group
-        and stretch.start <= last.end {
+        and i128(stretch.start) - last.end < max(shortest, 1) {
       last.end = max(last.end, stretch.end)
     } else {
       blocks.push(stretch)

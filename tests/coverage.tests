@@ -1,4 +1,4 @@
-import spanjoin { Coverage, Span, spans }
+import spanjoin { Coverage, Span, shortest_gap, spans }
 import ./model { Item, Sketch, item, items_of, long_lists, plain_coverage, read_items, small_spans }
 
 fn span(start: Int, end: Int) -> Span<Int> { Span { start, end } }
@@ -35,10 +35,17 @@ test "pieces are in the caller's own type" {
 }
 
 fn agrees_with_model(lefts: [Item], rights: [Item]) {
-  found = read_items(lefts).coverage(read_items(rights))
-  expect found == lefts.map(left => plain_coverage(left, rights))
+  (left, right) = (read_items(lefts), read_items(rights))
+  expect left.coverage(right) == left.coverage(right, shortest_gap(0))
+  for shortest in [0, 1, 2, 3, 7, Int.max_value()] {
+    found = left.coverage(right, shortest_gap(shortest))
+    expect found == lefts.map(each => plain_coverage(each, rights, shortest))
+    rebuilds_spans(found, lefts)
+  }
+}
 
-  // Laid end to end, the pieces give back the span.
+// Laid end to end, the pieces give back the span.
+fn rebuilds_spans(found: [Coverage<Int>], lefts: [Item]) {
   for index, left in lefts {
     var reached = left.start
     for piece in (found[index].covered + found[index].uncovered).sorted_by(each => each.start) {

@@ -2,7 +2,7 @@
 // works on positions, so it has to stop there, or it would answer about other points.
 
 import sim
-import spanjoin { Point, Rule, Span, Spans, Total, TotalTooLong, spans }
+import spanjoin { Point, Rule, Span, Spans, Total, TotalTooLong, shortest_gap, spans }
 import tasks
 import ./model { Item, Sketch, items_of }
 
@@ -82,6 +82,10 @@ test "a minimum is refused just if it's faulty" (minimum: Small, fault: Fault) {
   (labels, least) = (List<Int>(), fault.reading(minimum.abs()))
   expect panics(() => none_at_all.totals(none_at_all, labels, least)) == is_faulty
   expect panics(() => none_at_all.totals_by_cause(none_at_all, labels, labels, least)) == is_faulty
+}
+
+test "a shortest gap is refused just if it's faulty" (length: Small, fault: Fault) {
+  expect panics(() => shortest_gap(fault.reading(length.abs()))) == fault.affects(length.abs())
 }
 
 test "a length is exact, unless an end is faulty" (start: Small, end: Small, fault: Fault) {

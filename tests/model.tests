@@ -65,7 +65,7 @@ pub fn plain_largest(
 
 // Cuts the span at every start and end, asks every right item about each part, and joins
 // neighboring parts that got the same answer.
-pub fn plain_coverage(left: Item, rights: [Item]) -> Coverage<Int> {
+pub fn plain_coverage(left: Item, rights: [Item], shortest: Int = 0) -> Coverage<Int> {
   var cuts: List<Int> = [left.start, left.end]
   for right in rights { cuts.extend([right.start, right.end]) }
   cuts.retain(at => left.start <= at <= left.end)
@@ -76,6 +76,7 @@ pub fn plain_coverage(left: Item, rights: [Item]) -> Coverage<Int> {
   for i in 1..cuts.size {
     (start, end) = (cuts[i - 1], cuts[i])
     is_covered = rights.any(right => right.group == left.group and right.start <= start < right.end)
+      or short_gap_at(rights, left.group, start, shortest) is not none
     edit kind = if is_covered { pieces.covered } else { pieces.uncovered }
     if edit kind.last() is some(last) and last.end == start {
       last.end = end
@@ -85,6 +86,19 @@ pub fn plain_coverage(left: Item, rights: [Item]) -> Coverage<Int> {
   }
 
   pieces
+}
+
+// The gap that a position is in, if it's in one that's shorter than `shortest`.
+fn short_gap_at(rights: [Item], group: Int, position: Int, shortest: Int) -> Span<Int>? {
+  if not including(rights, group, position).is_empty() { return none }
+
+  outages = rights.filter(right => right.group == group and right.start != right.end)
+  gap = Span {
+    start: try outages.map(outage => outage.end).filter(end => end <= position).max(),
+    end: try outages.map(outage => outage.start).filter(start => start > position).min(),
+  }
+
+  if exact_length(gap) < shortest { gap } else { none }
 }
 
 // A row of totals, with lengths that can't overflow.

@@ -1,7 +1,7 @@
 // Every call, with each type of point but Int, which the other files use. The model's numbers are
 // turned into points by std's own arithmetic, so a slip in `position` or `at` can't cancel out.
 
-import spanjoin { Coverage, Pair, Point, Rule, Span, grouped_spans, spans }
+import spanjoin { Coverage, Pair, Point, Rule, Span, grouped_spans, shortest_gap, spans }
 import time { Date }
 import ./model { Item, Sketch, items_of, plain_counts, plain_coverage, plain_largest, plain_pairs }
 
@@ -13,7 +13,7 @@ fn pair_of<P: Point>(pair: Pair<Int>, point: fn(Int) -> P) -> Pair<P> {
   Pair { left: pair.left, right: pair.right, shared: span_of(pair.shared, point) }
 }
 
-// `longest` is the greatest minimum to try.
+// `longest` is the greatest minimum or shortest gap to try.
 fn agrees_with_model<P: Point>(
   lefts: [Item],
   rights: [Item],
@@ -45,13 +45,16 @@ fn agrees_with_model<P: Point>(
     }
   }
 
-  expect left.coverage(right) == lefts.map(item => {
-    Coverage { covered, uncovered } = plain_coverage(item, rights)
-    Coverage {
-      covered: covered.map(piece => span_of(piece, point)),
-      uncovered: uncovered.map(piece => span_of(piece, point)),
-    }
-  })
+  expect left.coverage(right) == left.coverage(right, shortest_gap(length(0)))
+  for shortest in [0, 1, 2, 3, 7, longest] {
+    expect left.coverage(right, shortest_gap(length(shortest))) == lefts.map(item => {
+      Coverage { covered, uncovered } = plain_coverage(item, rights, shortest)
+      Coverage {
+        covered: covered.map(piece => span_of(piece, point)),
+        uncovered: uncovered.map(piece => span_of(piece, point)),
+      }
+    })
+  }
 }
 
 fn site_of(item: Item) -> Text { "site {item.group}" }
