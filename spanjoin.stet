@@ -6,6 +6,7 @@ pub module
 part proofs/totals
 
 import ./core/cover
+import ./core/gaps { bridged_pieces }
 import ./core/join
 import ./core/largest
 import ./core/measure
@@ -15,7 +16,7 @@ import ./core/split { Ledger, Share }
 import ./core/stretch { Stretch, have_same_ends, stretches }
 import ./core/summary
 import ./core/sums { Sum, first_indexes }
-import ./core/timeline { Timeline, pieces_of }
+import ./core/timeline { Timeline }
 
 pub trait Point = span.Point
 pub type Span<P: Point> = span.Span<P>
@@ -324,11 +325,13 @@ pub fn Spans.coverage<P: Point, Group: Key + Copy>(
 // Returns a row for each different key, in order of first appearance. `keys` has one for each item
 // of this list. Within a group, time counts once for a key, however many items on either side
 // include it, and then the groups are added up. Rows with less than `minimum` covered are left out.
+// A gap that's shorter than `gap` counts as covered, also toward the minimum.
 pub fn Spans.totals<P: Point, Group: Key + Copy, K: Key + Copy>(
   self,
   right: Spans<P, Group>,
   keys: [K],
   minimum: P.Length? = none,
+  gap: ShortestGap<P.Length>? = none,
 ) -> List<Total<K, P.Length>> fails WrongKeyCount | NegativeMinimum | TotalTooLong {
   claim never panics
   claim terminates
@@ -336,7 +339,7 @@ pub fn Spans.totals<P: Point, Group: Key + Copy, K: Key + Copy>(
   claim (fails NegativeMinimum) == (keys.size == @spans.size and steps_in(minimum) < 0)
   claim if fails TotalTooLong { index } {
     keys.get(index) is some(key)
-      and @covered_time(keys, key, right) >= steps_in(minimum)
+      and @lost_time(keys, key, right, gap_steps(gap)) >= steps_in(minimum)
       and @whole_time(keys, key) > P.Length.greatest_position
   }
 
@@ -345,7 +348,7 @@ pub fn Spans.totals<P: Point, Group: Key + Copy, K: Key + Copy>(
     every row in result {
       keys.has(row.key)
         and row.whole.position() == @whole_time(keys, row.key)
-        and row.covered.position() == @covered_time(keys, row.key, right)
+        and row.covered.position() == @lost_time(keys, row.key, right, gap_steps(gap))
         and row.covered.position() >= steps_in(minimum)
         and row.covered.position() + row.uncovered.position() == row.whole.position()
         and row.uncovered.position() >= 0
@@ -355,7 +358,7 @@ pub fn Spans.totals<P: Point, Group: Key + Copy, K: Key + Copy>(
   // Every key that meets the minimum has a row.
   claim if succeeds {
     every key in keys {
-      if @covered_time(keys, key, right) >= steps_in(minimum) {
+      if @lost_time(keys, key, right, gap_steps(gap)) >= steps_in(minimum) {
         any row in result { row.key == key }
       }
     }
@@ -374,7 +377,7 @@ pub fn Spans.totals<P: Point, Group: Key + Copy, K: Key + Copy>(
 
   least = minimum_steps(minimum)
   (lefts, rights) = line_up(self, right)
-  covering = Timeline(pieces_of(rights))
+  covering = Timeline(bridged_pieces(rights, shortest_steps(gap)))
   firsts = first_indexes(keys)
   found = sums.by_key(lefts, firsts, covering, least)
   proof same_totals(self, right, lefts, rights, keys, firsts, covering.pieces)
@@ -384,13 +387,14 @@ pub fn Spans.totals<P: Point, Group: Key + Copy, K: Key + Copy>(
 // Returns the rows that `totals` does, each with its covered time split by cause. `causes` has one
 // for each item of `right`. Time that several items cover is charged to the one that started first,
 // and a tie goes to the lowest index. A row's causes come longest first, and then in order of first
-// appearance in `causes`.
+// appearance in `causes`. A gap that counts as covered is charged as the time just before it is.
 pub fn Spans.totals_by_cause<P: Point, Group: Key + Copy, K: Key + Copy, Cause: Key + Copy>(
   self,
   right: Spans<P, Group>,
   keys: [K],
   causes: [Cause],
   minimum: P.Length? = none,
+  gap: ShortestGap<P.Length>? = none,
 ) -> List<SplitTotal<K, Cause, P.Length>>
     fails WrongKeyCount | WrongCauseCount | NegativeMinimum | TotalTooLong {
   claim never panics
@@ -400,12 +404,12 @@ pub fn Spans.totals_by_cause<P: Point, Group: Key + Copy, K: Key + Copy, Cause: 
 
   // Asking for causes changes nothing else.
   claim if succeeds {
-    result.map(row => without_causes(row)) == @totals(right, keys, minimum)
+    result.map(row => without_causes(row)) == @totals(right, keys, minimum, gap)
   }
 
-  claim if fails NegativeMinimum { @totals(right, keys, minimum) fails NegativeMinimum }
+  claim if fails NegativeMinimum { @totals(right, keys, minimum, gap) fails NegativeMinimum }
   claim if fails TotalTooLong { index } {
-    @totals(right, keys, minimum) fails TotalTooLong { index: same } and same == index
+    @totals(right, keys, minimum, gap) fails TotalTooLong { index: same } and same == index
   }
 
   // A row's causes add up to exactly its covered time.
@@ -416,7 +420,9 @@ pub fn Spans.totals_by_cause<P: Point, Group: Key + Copy, K: Key + Copy, Cause: 
   }
 
   claim if succeeds {
-    every row in result { @are_charges_of(row.causes, keys, row.key, right, causes) }
+    every row in result {
+      @is_split_of(row.causes, keys, row.key, right, causes, gap_steps(gap))
+    }
   }
 
   if keys.size != @spans.size { fail WrongKeyCount { keys: keys.size, items: @spans.size } }
@@ -426,7 +432,7 @@ pub fn Spans.totals_by_cause<P: Point, Group: Key + Copy, K: Key + Copy, Cause: 
 
   least = minimum_steps(minimum)
   (lefts, rights) = line_up(self, right)
-  ledger = Ledger(Timeline(pieces_of(rights)), first_indexes(causes))
+  ledger = Ledger(Timeline(bridged_pieces(rights, shortest_steps(gap))), first_indexes(causes))
   firsts = first_indexes(keys)
   found = sums.by_key(lefts, firsts, ledger.cover, least)
 
@@ -442,7 +448,9 @@ pub fn Spans.totals_by_cause<P: Point, Group: Key + Copy, K: Key + Copy, Cause: 
       row.causes.sum(charge => charge.length.position()) == row.covered.position()
     }
 
-    invariant every row in rows { @are_charges_of(row.causes, keys, row.key, right, causes) }
+    invariant every row in rows {
+      @is_split_of(row.causes, keys, row.key, right, causes, gap_steps(gap))
+    }
 
     Total { key, whole, covered, uncovered } = total<K, P.Length>(sum, keys)
     shares = ledger.shares(sum.pieces)
@@ -454,7 +462,7 @@ pub fn Spans.totals_by_cause<P: Point, Group: Key + Copy, K: Key + Copy, Cause: 
       at => timeline.hold(ledger.cover.pieces, at),
     )
     charged = charges<Cause, P.Length>(shares, causes)
-    prove @are_charges_of(charged, keys, key, right, causes) by {
+    prove @is_split_of(charged, keys, key, right, causes, gap_steps(gap)) by {
       same_charges(self, right, lefts, rights, keys, firsts, causes, ledger, sum)
       prove every index, cause in causes { first_index(causes, cause) == ledger.causes[index] }
     }
@@ -625,26 +633,66 @@ pub spec fn Spans.whole_time<P: Point, Group: Key, K: Key>(self, keys: [K], key:
   @time_where(keys, key, (_, _) => true)
 }
 
-// The part of that time which `right` covers.
-pub spec fn Spans.covered_time<P: Point, Group: Key, K: Key>(
+// The part of that time which `right` covers, or which is in a gap of fewer steps than `shortest`.
+pub spec fn Spans.lost_time<P: Point, Group: Key, K: Key>(
   self,
   keys: [K],
   key: K,
   right: Spans<P, Group>,
+  shortest: Int,
 ) -> Int {
-  @time_where(keys, key, (group, position) => right.covers(group, position))
+  @time_where(keys, key, (group, position) => right.counts_as_covered(group, position, shortest))
 }
 
 // The part of that time which is charged to a cause.
-pub spec fn Spans.charged_time<P: Point, Group: Key, K: Key, Cause: Key>(
+pub spec fn Spans.time_lost_to<P: Point, Group: Key, K: Key, Cause: Key>(
   self,
   keys: [K],
   key: K,
   right: Spans<P, Group>,
   causes: [Cause],
   cause: Cause,
+  shortest: Int,
 ) -> Int {
-  @time_where(keys, key, (group, position) => right.blames(causes, cause, group, position))
+  @time_where(
+    keys,
+    key,
+    (group, position) => right.charges_to(causes, cause, group, position, shortest),
+  )
+}
+
+// Whether a position that counts as covered is charged to this cause.
+pub spec fn Spans.charges_to<P: Point, Group: Key, Cause: Key>(
+  self,
+  causes: [Cause],
+  cause: Cause,
+  group: Group,
+  position: Int,
+  shortest: Int,
+) -> Bool {
+  if @covers(group, position) { return @blames(causes, cause, group, position) }
+
+  @counts_as_covered(group, position, shortest) and any last in 0..@spans.size {
+    @is_last_to_end(last, group, position)
+      and @blames(causes, cause, group, @spans[last].end.position() - 1)
+  }
+}
+
+// Whether the item at `index` has ended by the position, and no other that has did so later.
+// Instants and other groups are left out.
+pub spec fn Spans.is_last_to_end<P: Point, Group: Key>(
+  self,
+  index: Int,
+  group: Group,
+  position: Int,
+) -> Bool {
+  @takes_time(index, group)
+    and @spans[index].end.position() <= position
+    and every other, each in @spans {
+      if @takes_time(other, group) and each.end.position() <= position {
+        each.end.position() <= @spans[index].end.position()
+      }
+    }
 }
 
 // Whether this is the cause of the item that started first, of those that cover the position. A tie
@@ -667,22 +715,24 @@ pub spec fn Spans.blames<P: Point, Group: Key, Cause: Key>(
 
 // The charges have each cause that's charged any of the key's time, once, with that time. They're
 // in order of length, longest first, and then of first appearance.
-pub spec fn Spans.are_charges_of<P: Point, Group: Key, K: Key, Cause: Key>(
+pub spec fn Spans.is_split_of<P: Point, Group: Key, K: Key, Cause: Key>(
   self,
   charges: [Charge<Cause, P.Length>],
   keys: [K],
   key: K,
   right: Spans<P, Group>,
   causes: [Cause],
+  shortest: Int,
 ) -> Bool {
   are_right = every charge in charges {
     causes.has(charge.cause)
       and charge.length.position() > 0
-      and charge.length.position() == @charged_time(keys, key, right, causes, charge.cause)
+      and charge.length.position()
+        == @time_lost_to(keys, key, right, causes, charge.cause, shortest)
   }
 
   are_complete = every cause in causes {
-    @charged_time(keys, key, right, causes, cause) == 0
+    @time_lost_to(keys, key, right, causes, cause, shortest) == 0
       or any charge in charges { charge.cause == cause }
   }
 
@@ -692,6 +742,39 @@ pub spec fn Spans.are_charges_of<P: Point, Group: Key, K: Key, Cause: Key>(
         < (-later.length.position(), first_index(causes, later.cause))
     }
   }
+}
+
+// The next three are for claims about a call that gives no shortest gap.
+
+pub spec fn Spans.covered_time<P: Point, Group: Key, K: Key>(
+  self,
+  keys: [K],
+  key: K,
+  right: Spans<P, Group>,
+) -> Int {
+  @lost_time(keys, key, right, 0)
+}
+
+pub spec fn Spans.charged_time<P: Point, Group: Key, K: Key, Cause: Key>(
+  self,
+  keys: [K],
+  key: K,
+  right: Spans<P, Group>,
+  causes: [Cause],
+  cause: Cause,
+) -> Int {
+  @time_lost_to(keys, key, right, causes, cause, 0)
+}
+
+pub spec fn Spans.are_charges_of<P: Point, Group: Key, K: Key, Cause: Key>(
+  self,
+  charges: [Charge<Cause, P.Length>],
+  keys: [K],
+  key: K,
+  right: Spans<P, Group>,
+  causes: [Cause],
+) -> Bool {
+  @is_split_of(charges, keys, key, right, causes, 0)
 }
 
 pub spec fn without_causes<K: Copy, Cause, Length: Point>(

@@ -1,6 +1,10 @@
 // Short gaps between outages, which count as covered if the caller gives a shortest gap.
 
-import spanjoin { Coverage, NegativeGap, Span, Spans, shortest_gap }
+import spanjoin {
+  Coverage, NegativeGap, NegativeMinimum, Span, Spans, TotalTooLong, WrongCauseCount, WrongKeyCount,
+  shortest_gap, spans,
+}
+import time { Date }
 import ./model { Item, item, read_items }
 
 const least = Int.min_value()
@@ -50,16 +54,103 @@ test "a gap can be longer than the greatest Int" {
   expect covered(shifts, [first, item(-1, 1)], greatest) == [[span(-5, 1)]]
 }
 
+// Each row's whole, covered and uncovered time. Every shift is a different worker's.
+fn totals(
+  shifts: [Item],
+  outages: [Item],
+  shortest: Int,
+  minimum: Int? = none,
+) -> List<(Int, Int, Int)> {
+  workers = List<Int>.filled_by(shifts.size, index => index)
+  rows = read_items(shifts).totals(read_items(outages), workers, minimum, shortest_gap(shortest))
+  rows.map(row => (row.whole, row.covered, row.uncovered))
+}
+
+test "totals count a short gap as covered" {
+  expect totals(day, trips, 15) == [(480, 55, 425)]
+  expect totals(day, trips, 16) == [(480, 70, 410)]
+  expect totals(day, trips, each(8, 0)) == [(480, 47, 433)]
+  expect read_items(day).totals(read_items(trips), [1]).map(row => row.covered) == [47]
+}
+
+test "short gaps count toward the minimum" {
+  expect totals(day, trips, 15, minimum: 55) == [(480, 55, 425)]
+  expect totals(day, trips, 8, minimum: 55) == []
+}
+
+test "a gap is between outages of one group" {
+  (mill, dock) = (0, 1)
+  shifts = [item(0, 60, mill), item(0, 60, dock)]
+  outages = [item(10, 20, mill), item(22, 30, dock), item(34, 40, mill)]
+  expect totals(shifts, outages, 5) == [(60, 16, 44), (60, 8, 52)]
+  expect totals(shifts, outages, each(15, 1000)) == [(60, 30, 30), (60, 8, 52)]
+}
+
+test "there's no gap from the end of one group's range to the start of another's" {
+  shifts = [item(greatest - 9, greatest), item(least, least + 9, group: 1)]
+  outages = [item(greatest - 9, greatest - 5), item(least + 5, least + 9, group: 1)]
+  expect totals(shifts, outages, each(20, greatest)) == [(9, 4, 5), (9, 4, 5)]
+}
+
+fn march(day_of_month: Int) -> Date { Date { year: 2027, month: 3, day: day_of_month } }
+
+test "a gap between dates is in days" {
+  stays = spans([(1, 15)], stay => march(stay.0), stay => march(stay.1))
+  closures = spans([(3, 6), (8, 10)], closure => march(closure.0), closure => march(closure.1))
+  (days, lengths) = each((3, (14, 7, 7)), (2, (14, 5, 9)))
+  rows = stays.totals(closures, [1], gap: shortest_gap(days))
+  expect rows.map(row => (row.whole, row.covered, row.uncovered)) == [lengths]
+}
+
+// One shift's covered time, and each cause's part of it.
+fn split(shift: Item, outages: [Item], causes: [Str], shortest: Int) -> Text {
+  gap = shortest_gap(shortest)
+  row = read_items([shift]).totals_by_cause(read_items(outages), [1], causes, gap: gap)[0]
+  charges = row.causes.map(charge => "{charge.cause} {charge.length}")
+  "({row.whole}, {row.covered}, {row.uncovered}) {charges.join(", ")}"
+}
+
+test "a gap that's too long is charged to no cause" {
+  expect split(item(0, 480), [item(100, 120), item(200, 230)], ["storm", "fuse"], 15)
+    == "(480, 50, 430) fuse 30, storm 20"
+}
+
+test "a short gap is charged to the cause before it, even if that ended before the shift" {
+  expect split(item(0, 480), trips, ["storm", "fuse", "flood"], 16)
+    == "(480, 70, 410) storm 28, fuse 27, flood 15"
+  expect split(item(122, 126), trips, ["storm", "fuse", "flood"], 16) == "(4, 4, 0) storm 4"
+}
+
+test "of the outages that end where a gap starts, it's charged to the one that started first" {
+  outages = [item(15, 20), item(10, 20), item(10, 20), item(5, 12), item(25, 26)]
+  expect split(item(0, 30), outages, ["fuse", "storm", "flood", "surge", "repairs"], 6)
+    == "(30, 21, 9) storm 13, surge 7, repairs 1"
+}
+
 test "a negative shortest gap is refused, even if both lists are empty" {
   expect pieces(day, trips, each(-1, least)) fails NegativeGap {}
   expect pieces([], [], -1) fails NegativeGap {}
+  expect totals(day, trips, -1) fails NegativeGap {}
+  expect totals([], [], -1) fails NegativeGap {}
+  expect split(item(0, 480), [], [], -1) fails NegativeGap {}
   expect shortest_gap(-1us) fails NegativeGap {}
   expect "{NegativeGap {}}" == "the shortest gap is negative"
 }
 
-// A caller's list of failures would stop compiling if the call gained one.
+// These lists of failures would stop compiling if a call gained one.
 fn listed_coverage(all: Spans<Int, Int>) -> Size fails nothing { all.coverage(all).size }
 
+fn listed_totals(all: Spans<Int, Int>) -> Size
+    fails WrongKeyCount | NegativeMinimum | TotalTooLong {
+  all.totals(all, [1]).size
+}
+
+fn listed_split(all: Spans<Int, Int>) -> Size
+    fails WrongKeyCount | WrongCauseCount | NegativeMinimum | TotalTooLong {
+  all.totals_by_cause(all, [1], [1]).size
+}
+
 test "a caller who gives no shortest gap has no new failure to handle" {
-  expect listed_coverage(read_items(day)) == 1
+  all = read_items(day)
+  expect [listed_coverage(all), listed_totals(all), listed_split(all)] == [1, 1, 1]
 }

@@ -111,7 +111,13 @@ pub data Row {
 }
 
 // Cuts each group at every start and end, and asks every item about each part.
-pub fn plain_rows(lefts: [Item], rights: [Item], keys: [Int], causes: [Int]) -> List<Row> {
+pub fn plain_rows(
+  lefts: [Item],
+  rights: [Item],
+  keys: [Int],
+  causes: [Int],
+  shortest: Int = 0,
+) -> List<Row> {
   var cuts = List<Int>(), groups = List<Int>(), rows = List<Row>()
   for each in lefts + rights {
     cuts.push_unique(each.start)
@@ -129,7 +135,10 @@ pub fn plain_rows(lefts: [Item], rights: [Item], keys: [Int], causes: [Int]) -> 
     for i in 1..cuts.size {
       length = exact_length(Span { start: cuts[i - 1], end: cuts[i] })
       present = including(lefts, group, cuts[i - 1]).map(index => keys[index])
-      covering = including(rights, group, cuts[i - 1])
+
+      // A short gap is covered, and charged, as the last step before it is.
+      gap = short_gap_at(rights, group, cuts[i - 1], shortest)
+      covering = including(rights, group, gap.map(each => each.start - 1) else cuts[i - 1])
       for edit row in rows {
         if not present.has(row.key) { continue }
 

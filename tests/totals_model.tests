@@ -1,7 +1,7 @@
 // Compares the totals with the model's, for each type of point.
 
 import random
-import spanjoin { Charge, Point, SplitTotal, Total, TotalTooLong, grouped_spans }
+import spanjoin { Charge, Point, SplitTotal, Total, TotalTooLong, grouped_spans, shortest_gap }
 import time { Date }
 import ./model { Item, Labeled, items_of, long_lists, plain_rows, small_spans }
 import ./points { days_after_1970, microseconds }
@@ -29,32 +29,44 @@ fn agrees_with_model<P: Point>(
   point: readonly fn(Int) -> P,
   length: readonly fn(Int) -> P.Length,
 ) {
+  gaps: List<Int?> = [none, 0, 2, 3, 7, longest]
+  for shortest in gaps { agrees_with_gap<P>(inputs, shortest, longest, point, length) }
+}
+
+fn agrees_with_gap<P: Point>(
+  inputs: Inputs,
+  shortest: Int?,
+  longest: Int,
+  point: readonly fn(Int) -> P,
+  length: readonly fn(Int) -> P.Length,
+) {
   Inputs { lefts, rights, keys, causes } = inputs
   left = grouped_spans(lefts, item => point(item.start), item => point(item.end), group_of)
   right = grouped_spans(rights, item => point(item.start), item => point(item.end), group_of)
-  all = plain_rows(lefts, rights, keys, causes)
+  gap = shortest.map(steps => shortest_gap(length(steps)))
+  all = plain_rows(lefts, rights, keys, causes, shortest else 0)
 
   for minimum in [0, 1, 2, 7, longest] {
     rows = all.filter(row => row.covered >= minimum)
     if rows.first_where(row => row.whole > longest) is some(unfit) {
       first = keys.find(unfit.key)
-      expect left.totals(right, keys, length(minimum)) fails TotalTooLong { index }
+      expect left.totals(right, keys, length(minimum), gap) fails TotalTooLong { index }
         and index == first
-      expect left.totals_by_cause(right, keys, causes, length(minimum)) fails TotalTooLong {
+      expect left.totals_by_cause(right, keys, causes, length(minimum), gap) fails TotalTooLong {
         index: named,
       } and named == first
 
       continue
     }
 
-    expect left.totals(right, keys, length(minimum)) == rows.map(row => Total {
+    expect left.totals(right, keys, length(minimum), gap) == rows.map(row => Total {
       key: row.key,
       whole: length(Int(row.whole)),
       covered: length(Int(row.covered)),
       uncovered: length(Int(row.uncovered)),
     })
 
-    expect left.totals_by_cause(right, keys, causes, length(minimum))
+    expect left.totals_by_cause(right, keys, causes, length(minimum), gap)
       == rows.map(row => SplitTotal {
         key: row.key,
         whole: length(Int(row.whole)),
