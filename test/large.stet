@@ -3,7 +3,7 @@
 // No time is checked here, since tests/speed.tests limits each call's steps.
 
 import random
-import spanjoin { Charge, Rule, Spans, SplitTotal, Total, grouped_spans }
+import spanjoin { Charge, Rule, ShortestGap, Spans, SplitTotal, Total, grouped_spans, shortest_gap }
 
 const default_size = 200_000
 
@@ -64,6 +64,14 @@ fn scattered(size: Size, groups: Size) {
       == coverage.map(pieces => pieces.covered.sum(piece => piece.length())),
     "the covered totals",
   )
+
+  Console.print("The same, with a shortest gap of 500:")
+  gap = shortest_gap(500)
+  bridged = timed("coverage", () => left.coverage(right, gap))
+  for index, row in total_both_ways(left, right, indexes, indexes, gap) {
+    verify(row.covered == bridged[index].covered.sum(piece => piece.length()), "a total with gaps")
+    verify(row.covered >= rows[index].covered and row.whole == rows[index].whole, "what gaps add")
+  }
 }
 
 // Spans of one length, each a step later than the last, so all overlap and none is inside another.
@@ -122,9 +130,10 @@ fn total_both_ways(
   right: Spans<Int, Int>,
   keys: [Int],
   causes: [Int],
+  gap: ShortestGap<Int>? = none,
 ) -> List<SplitTotal<Int, Int, Int>> {
-  plain = timed("totals", () => left.totals(right, keys))
-  rows = timed("totals_by_cause", () => left.totals_by_cause(right, keys, causes))
+  plain = timed("totals", () => left.totals(right, keys, gap: gap))
+  rows = timed("totals_by_cause", () => left.totals_by_cause(right, keys, causes, gap: gap))
   verify(plain.size == rows.size, "the number of rows")
   for index, row in rows {
     SplitTotal { key, whole, covered, uncovered, .. } = row
@@ -156,6 +165,11 @@ fn striped(size: Size) {
   })
 
   verify(total_both_ways(long_shifts, outages, workers, causes) == halves, "the long shifts")
+
+  Console.print("The same, with a shortest gap of 2:")
+  bridged = total_both_ways(long_shifts, outages, workers, causes, shortest_gap(2))
+  lengths = bridged.map(row => (row.whole, row.covered, row.uncovered))
+  verify(lengths == workers.map(_ => (2 * size, 2 * size - 1, 1)), "the short gaps")
 
   Console.print("Each shift has one outage, with a cause of its own:")
   short_shifts = read_items(workers.map(i => Item { start: 2 * i, end: 2 * i + 2 }))

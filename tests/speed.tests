@@ -2,7 +2,7 @@
 // counting calls and passes of loops, so these give the same verdict on any machine.
 
 import random
-import spanjoin { Rule, Spans }
+import spanjoin { Rule, Spans, shortest_gap }
 import tasks
 import ./model { Item, item, read_items }
 
@@ -118,6 +118,20 @@ test "a split does no work for the rows that the minimum leaves out" {
   (left, right) = striped()
   all = labels(size)
   expect within_sweeps(1, () => left.totals_by_cause(right, all, all, size + 1).size) == 0
+}
+
+test "a shortest gap takes no extra sweep, however long it is" {
+  (left, right) = each_input()
+  (keys, causes, gap) = (labels(size), labels(3), shortest_gap(each(2, Int.max_value())))
+  expect within_sweeps(1, () => left.coverage(right, gap).size) == size
+  expect within_sweeps(1, () => left.totals(right, keys, gap: gap).size) == size
+  expect within_sweeps(3, () => left.totals_by_cause(right, keys, causes, gap: gap).size) == size
+}
+
+test "a shortest gap doesn't make a split visit the causes that an item doesn't meet" {
+  (left, right) = lists(each(:apart, :one_long, :grouped, :back_to_back, :on_edge))
+  (all, gap) = (labels(size), shortest_gap(Int.max_value()))
+  expect within_sweeps(1, () => left.totals_by_cause(right, all, all, gap: gap).size) == size
 }
 
 fn count_pairs(shape: Shape, rule: Rule<Int>, touching: Bool) -> Int {
