@@ -9,7 +9,7 @@ Add it to your project, with the path of this folder in place of DIR:
 Then give it a function for each item's start and end, and if you like, its group:
 
 ```stet
-import local/spanjoin { grouped_spans }
+import local/spanjoin { grouped_spans, shortest_gap }
 
 data Shift { worker: Text, site: Text, start: Int, end: Int }
 data Outage { cause: Text, site: Text, start: Int, end: Int }
@@ -23,6 +23,7 @@ fn main() {
   outages = [
     Outage { cause: "storm", site: "mill", start: 12, end: 15 },
     Outage { cause: "fuse", site: "dock", start: 0, end: 9 },
+    Outage { cause: "fuse", site: "mill", start: 2, end: 5 },
   ]
 
   worked = grouped_spans(shifts, shift => shift.start, shift => shift.end, shift => shift.site)
@@ -55,6 +56,12 @@ fn main() {
       Console.print("{row.key} lost {charge.length} h to a {charge.cause}")
     }
   }
+
+  // If work takes a whole shift to restart, the 7 h between the mill's outages are lost too.
+  for row in worked.totals(dark, workers, gap: shortest_gap(8)) {
+    // Prints "Ann lost 8 h of 8", and then "Bo lost 1 h of 8".
+    Console.print("{row.key} lost {row.covered} h of {row.whole}")
+  }
 }
 ```
 
@@ -68,12 +75,13 @@ demo/main.stet is a longer example, with real times.
 | `left.pairs(right, rule, touching)` | Each matching pair's `left` and `right` indexes and its `shared` span, in order of those indexes. |
 | `left.largest_overlaps(right, rule, touching)` | For each left item, the pair that shares the most, or none. A tie goes to the lowest right index. |
 | `left.counts(right, rule, touching)` | For each left item, how many matches it has. |
-| `left.coverage(right)` | For each left item, its `covered` and `uncovered` pieces, each in order. |
-| `left.totals(right, keys, minimum)` | For each different key, a `Total` with that `key` and its `whole`, `covered` and `uncovered` lengths. |
-| `left.totals_by_cause(right, keys, causes, minimum)` | The same rows as `SplitTotal`s, which also have `causes`, each with a `cause` and its `length`. |
+| `left.coverage(right, gap)` | For each left item, its `covered` and `uncovered` pieces, each in order. |
+| `left.totals(right, keys, minimum, gap)` | For each different key, a `Total` with that `key` and its `whole`, `covered` and `uncovered` lengths. |
+| `left.totals_by_cause(right, keys, causes, minimum, gap)` | The same rows as `SplitTotal`s, which also have `causes`, each with a `cause` and its `length`. |
+| `shortest_gap(length)` | A `ShortestGap`, to pass as `gap`. It fails with `NegativeGap` if the length is negative. |
 
 The lists needn't be sorted, or hold the same type of item. To ask about the right list's items, swap
-the two. `rule`, `touching` and `minimum` can be left out.
+the two. `rule`, `touching`, `minimum` and `gap` can be left out.
 
 | Rule | Two spans match if |
 |-|-|
@@ -94,9 +102,10 @@ have your functions convert it, as in `shift => Int(shift.start)`. A span can ru
 range of its type, though `length()` panics if its answer doesn't fit.
 
 A `Point` of your own gives each value a whole-number `position`, and its `at` has to turn that back
-into the same value. A call panics if it's given a point or a minimum that doesn't come back, such as
-one that `position` rounds. Later points need greater positions, and one step has to be one step of
-the `Length`, so if that's a Duration, count in microseconds. Otherwise the answers will be wrong.
+into the same value. A call panics if it's given a point, a minimum or a shortest gap that doesn't
+come back, such as one that `position` rounds. Later points need greater positions, and one step has
+to be one step of the `Length`, so if that's a Duration, count in microseconds. Otherwise the answers
+will be wrong.
 
 ## Totals
 `keys` has a key for each left item, and `causes` has a cause for each right item, in their lists'
@@ -119,17 +128,33 @@ be of any type that a group can.
   `TotalTooLong`. With a `Length` of your own it may panic instead, unless that type's `Point` line
   says how much it holds, as in `greatest_position = 127`.
 
+## Short gaps
+Power that comes back for a few minutes is no use to anyone. To count such time as covered, give
+`coverage` or either of the totals a shortest gap in your points' type of length, as in
+`gap: shortest_gap(15m)`. Leaving it out is the same as giving zero.
+
+- A gap is a stretch that no right item of a group covers, with covered time of that group directly
+  before and after it. So the time before a group's first item, or after its last, isn't one.
+  Instants neither make a gap nor split one.
+- A gap that's shorter than the length you gave counts as covered, and makes one piece with the
+  covered time on either side. A gap of that length or more stays uncovered, all of it.
+- A gap is measured whole, wherever a left item starts or ends. Pieces still stop at the item's ends.
+- A row's `covered` includes these gaps, so they count toward `minimum`.
+- `totals_by_cause` charges all of such a gap to the cause that has the time directly before it, even
+  if that was before the left item began. So the causes still add up to `covered`.
+
 ## Speed
 For n items, each call takes about n log n steps, plus the size of its answer. So counts, largest
-overlaps and plain totals stay fast even if everything overlaps.
+overlaps and plain totals stay fast even if everything overlaps. A shortest gap makes no call
+noticeably slower.
 
 The exception is `totals_by_cause`. For each left item of a row that's returned, it takes up to log n
 more steps for each different cause in the whole right list, or for each right item that it meets,
 whichever there are fewer of. So it's fast if either number is small. At worst, when both are large,
 that's the left list's size times the number of causes times log n.
 
-With a million unsorted items on each side, test/large.stet measured at most about 3.5 s for
-`totals_by_cause`, 3 s for `largest_overlaps` and 2 s for `totals`. Each other call took under 1 s.
+With a million unsorted items on each side, test/large.stet measured at most about 4 s for
+`totals_by_cause`, 3.5 s for `largest_overlaps` and 2 s for `totals`. Each other call took under 1 s.
 
 ## What's proved and what's tested
 These are proved for lists of any size:
@@ -160,7 +185,7 @@ These are proved for lists of any size:
   Moments and Dates.
 
 These are checked on every call, which panics if they don't hold:
-- Each point and minimum that's used comes back unchanged from its position.
+- Each point, minimum and shortest gap that's used comes back unchanged from its position.
 - The answer of `length()` is exact, and so is a total in a `Length` of your own. One that doesn't
   fit is never returned.
 
