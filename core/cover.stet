@@ -10,7 +10,7 @@ pub data Coverage<P: Point> { covered: List<Span<P>> = [], uncovered: List<Span<
 // A gap between right stretches counts as covered if it has fewer steps than `shortest`.
 pub fn coverage<P: Point>(lefts: [Stretch], rights: [Stretch], shortest: Int) -> List<Coverage<P>> {
   claim result.size == lefts.size
-  claim every index, left in lefts { is_cut(result[index], left, left.end, rights) }
+  claim every index, left in lefts { is_cut(result[index], left, left.end, rights, shortest) }
 
   blocks = merged(rights, shortest)
   lefts.map(left => cut<P>(left, blocks))
@@ -24,7 +24,7 @@ fn merged(stretches: [Stretch], shortest: Int) -> List<Stretch> {
   claim are_blocks(result)
   claim every group: Size {
     every position: Int {
-      covers(result, group, position) == covers(stretches, group, position)
+      covers(result, group, position) == counts_as_covered(stretches, group, position, shortest)
     }
   }
 
@@ -38,9 +38,28 @@ fn merged(stretches: [Stretch], shortest: Int) -> List<Stretch> {
       every later in sorted[done..] { (block.group, block.start) <= (later.group, later.start) }
     }
 
-    invariant every group: Size {
-      every position: Int {
-        covers(blocks, group, position) == covers(sorted[..done], group, position)
+    invariant are_blocks(blocks)
+    invariant every j in 0..blocks.size {
+      every i in 0..j {
+        if blocks[i].group == blocks[j].group { blocks[j].start - blocks[i].end >= shortest }
+      }
+    }
+
+    invariant every earlier in sorted[..done] {
+      any block in blocks {
+        block.group == earlier.group and block.start <= earlier.start and earlier.end <= block.end
+      }
+    }
+
+    invariant every block in blocks {
+      any own in stretches {
+        own.group == block.group and own.start < own.end and own.end == block.end
+      }
+    }
+
+    invariant every block in blocks {
+      every position in block.start..block.end {
+        counts_as_covered(stretches, block.group, position, shortest)
       }
     }
 
@@ -58,7 +77,7 @@ fn merged(stretches: [Stretch], shortest: Int) -> List<Stretch> {
 
 fn cut<P: Point>(stretch: Stretch, blocks: [Stretch]) -> Coverage<P> {
   proved require are_blocks(blocks)
-  claim is_cut(result, stretch, stretch.end, blocks)
+  claim is_cut(result, stretch, stretch.end, blocks, 0)
   claim terminates
 
   var pieces = Coverage<P> {}, from = stretch.start
@@ -75,7 +94,7 @@ fn cut<P: Point>(stretch: Stretch, blocks: [Stretch]) -> Coverage<P> {
       from == stretch.end or (stretch.group, from) < (block.group, block.end)
     }
 
-    invariant is_cut(pieces, stretch, from, blocks)
+    invariant is_cut(pieces, stretch, from, blocks, 0)
     invariant from == stretch.end or every span in pieces.uncovered { span.end.position() < from }
     invariant from == stretch.end or every span in pieces.covered {
       span.end.position() <= from and every block in blocks[next..] {
@@ -110,6 +129,23 @@ pub spec fn covers(stretches: [Stretch], group: Int, position: Int) -> Bool {
   }
 }
 
+// Whether the position is covered, or is between two stretches that are less than `shortest` apart.
+pub spec fn counts_as_covered(
+  stretches: [Stretch],
+  group: Int,
+  position: Int,
+  shortest: Int,
+) -> Bool {
+  covers(stretches, group, position) or any before in stretches {
+    any after in stretches {
+      before.group == group
+        and after.group == group
+        and before.start < before.end <= position < after.start < after.end
+        and after.start - before.end < shortest
+    }
+  }
+}
+
 spec fn are_blocks(blocks: [Stretch]) -> Bool {
   (every block in blocks { block.start < block.end }) and every j in 0..blocks.size {
     every i in 0..j {
@@ -132,10 +168,11 @@ pub spec fn is_cut<P: Point>(
   stretch: Stretch,
   end: Int,
   others: [Stretch],
+  shortest: Int,
 ) -> Bool {
   are_apart(pieces.covered) and are_apart(pieces.uncovered) and every position: Int {
     is_inside = stretch.start <= position < end
-    is_covered = covers(others, stretch.group, position)
+    is_covered = counts_as_covered(others, stretch.group, position, shortest)
     pieces.covered.count(span => span.holds(position)) == Int(is_inside and is_covered)
       and pieces.uncovered.count(span => span.holds(position)) == Int(is_inside and not is_covered)
   }
