@@ -5,8 +5,8 @@
 import time { Date }
 import ./core/counting { one_for_each }
 import ./spanjoin {
-  Coverage, NegativeMinimum, Pair, Point, Rule, Span, Spans, SplitTotal, Total, grouped_spans,
-  spans,
+  Coverage, NegativeMinimum, Pair, Point, Rule, ShortestGap, Span, Spans, SplitTotal, Total,
+  gap_steps, grouped_spans, shortest_gap, spans,
 }
 
 pub data Item<P: Point, Group> { start: P, end: P, group: Group }
@@ -20,18 +20,21 @@ pub data Inputs<P: Point, Group> {
   keys: List<Text>,
   causes: List<Int>,
   minimum: P.Length?,
+  length: P.Length,
+  gap: ShortestGap<P.Length>?,
 }
 
 fn make_calls<P: Point, Group: Key + Copy>(inputs: Inputs<P, Group>) {
   _ = spans(inputs.lefts, item => item.start, item => item.end)
   left = grouped_spans(inputs.lefts, item => item.start, item => item.end, item => item.group)
   right = grouped_spans(inputs.rights, item => item.start, item => item.end, item => item.group)
-  _ = left.coverage(right)
+  _ = shortest_gap(inputs.length)
+  _ = left.coverage(right, inputs.gap)
   _ = join_three_ways(left, right, inputs.rule, inputs.touching)
   _ = join_by_default(left, right)
-  _ = total_and_cut(left, right, inputs.keys, inputs.minimum)
+  _ = total_and_cut(left, right, inputs.keys, inputs.minimum, inputs.gap)
   _ = total_by_default(left, right, inputs.keys, inputs.causes)
-  _ = left.totals_by_cause(right, inputs.keys, inputs.causes, inputs.minimum)
+  _ = left.totals_by_cause(right, inputs.keys, inputs.causes, inputs.minimum, inputs.gap)
   _ = inputs.span.length()
   _ = round_trip(inputs.span.start)
   _ = greatest<P>()
@@ -134,6 +137,7 @@ fn total_and_cut<P: Point, Group: Key + Copy>(
   right: Spans<P, Group>,
   keys: [Text],
   minimum: P.Length?,
+  gap: ShortestGap<P.Length>?,
 ) -> (List<Total<Text, P.Length>>, List<Coverage<P>>) {
   claim if succeeds {
     every row in result.0 {
@@ -143,16 +147,17 @@ fn total_and_cut<P: Point, Group: Key + Copy>(
     }
   }
 
-  rows = left.totals(right, keys, minimum)
-  pieces = left.coverage(right)
+  rows = left.totals(right, keys, minimum, gap)
+  pieces = left.coverage(right, gap)
+  spec shortest = gap_steps(gap)
   spec covered = pieces.map(each => each.covered)
   spec uncovered = pieces.map(each => each.uncovered)
   prove every key in keys {
-    left.covered_time(keys, key, right) == time_in(covered, left, keys, key)
+    left.lost_time(keys, key, right, shortest) == time_in(covered, left, keys, key)
       and left.whole_time(keys, key)
-        == left.covered_time(keys, key, right) + time_in(uncovered, left, keys, key)
+        == left.lost_time(keys, key, right, shortest) + time_in(uncovered, left, keys, key)
   } by {
-    pieces_add_up(left, right, keys, key, covered, uncovered)
+    pieces_add_up(left, right, keys, key, covered, uncovered, shortest)
   }
 
   (rows, pieces)
@@ -191,29 +196,31 @@ proof fn pieces_add_up<P: Point, Group: Key>(
   key: Text,
   covered: [List<Span<P>>],
   uncovered: [List<Span<P>>],
+  shortest: Int,
 ) {
   require keys.size == left.item_count(), covered.size == keys.size, uncovered.size == keys.size
   require every index in 0..keys.size {
     every group: Group {
       every position: Int {
         if left.includes(index, group, position) {
-          covered[index].count(piece => piece.holds(position)) == Int(right.covers(group, position))
+          covered[index].count(piece => piece.holds(position))
+              == Int(right.counts_as_covered(group, position, shortest))
             and uncovered[index].count(piece => piece.holds(position))
-              == Int(not right.covers(group, position))
+              == Int(not right.counts_as_covered(group, position, shortest))
         }
       }
     }
   }
 
-  claim left.covered_time(keys, key, right) == time_in(covered, left, keys, key)
+  claim left.lost_time(keys, key, right, shortest) == time_in(covered, left, keys, key)
   claim left.whole_time(keys, key)
-    == left.covered_time(keys, key, right) + time_in(uncovered, left, keys, key)
+    == left.lost_time(keys, key, right, shortest) + time_in(uncovered, left, keys, key)
 
   spanjoin.opposites_add_up(
     left,
     keys,
     key,
-    (group, position) => right.covers(group, position),
+    (group, position) => right.counts_as_covered(group, position, shortest),
     (group, position) => is_in(uncovered, left, keys, key, group, position),
   )
   spanjoin.opposites_add_up(

@@ -380,7 +380,7 @@ pub fn Spans.totals<P: Point, Group: Key + Copy, K: Key + Copy>(
   covering = Timeline(bridged_pieces(rights, shortest_steps(gap)))
   firsts = first_indexes(keys)
   found = sums.by_key(lefts, firsts, covering, least)
-  proof same_totals(self, right, lefts, rights, keys, firsts, covering.pieces)
+  proof same_totals(self, right, lefts, rights, keys, firsts, covering.pieces, gap_steps(gap))
   found.map(sum => total<K, P.Length>(sum, keys))
 }
 
@@ -463,7 +463,7 @@ pub fn Spans.totals_by_cause<P: Point, Group: Key + Copy, K: Key + Copy, Cause: 
     )
     charged = charges<Cause, P.Length>(shares, causes)
     prove @is_split_of(charged, keys, key, right, causes, gap_steps(gap)) by {
-      same_charges(self, right, lefts, rights, keys, firsts, causes, ledger, sum)
+      same_charges(self, right, lefts, rights, keys, firsts, causes, ledger, sum, gap_steps(gap))
       prove every index, cause in causes { first_index(causes, cause) == ledger.causes[index] }
     }
 

@@ -141,11 +141,12 @@ pub spec fn take_up(pieces: [Piece], stretch: Stretch) -> Bool {
   every at in start_of(stretch)..end_of(stretch) { hold(pieces, at) }
 }
 
-// The piece is part of its own stretch, and every stretch that comes before that one has ended.
+// The piece is the last part of its own stretch, and every stretch that comes before that one has
+// ended.
 pub spec fn is_charged_rightly(piece: Piece, stretches: [Stretch]) -> Bool {
   stretches.get(piece.index) is some(own)
     and start_of(own) <= piece.start
-    and piece.end <= end_of(own)
+    and piece.end == end_of(own)
     and every index, other in stretches {
       if (start_of(other), index) < (start_of(own), piece.index) { end_of(other) <= piece.start }
     }

@@ -63,18 +63,27 @@ proof fn same_totals<P: Point, Group: Key, K: Key>(
   keys: [K],
   firsts: [Size],
   pieces: [timeline.Piece],
+  shortest: Int,
 ) {
   require have_same_ends(lefts, left.spans), have_same_groups(left, lefts, left, lefts)
   require have_same_ends(rights, right.spans), have_same_groups(left, lefts, right, rights)
   require keys.size == lefts.size, sums.are_first_indexes(firsts, keys)
-  require every piece in pieces { timeline.is_charged_rightly(piece, rights) }
-  require every stretch in rights { timeline.take_up(pieces, stretch) }
+  require are_bridged_pieces(pieces, rights, shortest)
   claim every index, key in keys {
     first_index(keys, key) == firsts[index]
       and left.whole_time(keys, key) == measure.time_of_key(lefts, firsts, firsts[index], _ => true)
-      and left.covered_time(keys, key, right)
+      and left.lost_time(keys, key, right, shortest)
         == sums.covered_time(lefts, firsts, firsts[index], pieces)
   } by {
+    prove every own, stretch in lefts {
+      every position in stretch.start..stretch.end {
+        right.counts_as_covered(left.groups[own], position, shortest)
+          == timeline.hold(pieces, timeline.place_of(stretch.group, position))
+      }
+    } by {
+      same_cover(right, rights, pieces, left.groups[own], stretch, position, shortest)
+    }
+
     same_time(left, lefts, keys, firsts, index, (_, _) => true, _ => true)
     same_time(
       left,
@@ -82,9 +91,49 @@ proof fn same_totals<P: Point, Group: Key, K: Key>(
       keys,
       firsts,
       index,
-      (group, position) => right.covers(group, position),
+      (group, position) => right.counts_as_covered(group, position, shortest),
       at => timeline.hold(pieces, at),
     )
+  }
+}
+
+spec fn are_bridged_pieces(pieces: [timeline.Piece], rights: [Stretch], shortest: Int) -> Bool {
+  (every piece in pieces { gaps.is_bridged_rightly(piece, rights, shortest) })
+    and (every stretch in rights { timeline.take_up(pieces, stretch) })
+    and gaps.fill_short_gaps(pieces, rights, shortest)
+}
+
+// `stretch` is a left item's, and `group` is its group.
+proof fn same_cover<P: Point, Group: Key>(
+  right: Spans<P, Group>,
+  rights: [Stretch],
+  pieces: [timeline.Piece],
+  group: Group,
+  stretch: Stretch,
+  position: Int,
+  shortest: Int,
+) {
+  require have_same_ends(rights, right.spans), stretch.start <= position < stretch.end
+  require every other, each in rights {
+    (each.group == stretch.group) == (right.groups[other] == group)
+  }
+
+  require are_bridged_pieces(pieces, rights, shortest)
+  claim right.counts_as_covered(group, position, shortest)
+    == timeline.hold(pieces, timeline.place_of(stretch.group, position))
+
+  at = timeline.place_of(stretch.group, position)
+  if pieces.first_where(piece => piece.start <= at < piece.end) is some(piece) {
+    prove gaps.is_bridged_rightly(piece, rights, shortest)
+    own = rights[piece.index]
+    if at < timeline.end_of(own) {
+      prove right.includes(piece.index, group, position)
+    } else if rights.find_where(
+      each => gaps.are_close(own, each, shortest) and timeline.start_of(each) == piece.end
+    ) is some(after) {
+      prove right.takes_time(piece.index, group) and right.takes_time(after, group)
+      prove right.counts_as_covered(group, position, shortest)
+    }
   }
 }
 
@@ -98,26 +147,26 @@ proof fn same_charges<P: Point, Group: Key, K: Key, Cause: Key>(
   causes: [Cause],
   ledger: Ledger,
   sum: Sum,
+  shortest: Int,
 ) {
   require have_same_ends(lefts, left.spans), have_same_groups(left, lefts, left, lefts)
   require have_same_ends(rights, right.spans), have_same_groups(left, lefts, right, rights)
   require keys.size == lefts.size, sums.are_first_indexes(firsts, keys)
   require causes.size == rights.size, sums.are_first_indexes(ledger.causes, causes)
-  require every piece in ledger.cover.pieces { timeline.is_charged_rightly(piece, rights) }
-  require every stretch in rights { timeline.take_up(ledger.cover.pieces, stretch) }
+  require are_bridged_pieces(ledger.cover.pieces, rights, shortest)
   require sums.is_sum_of(sum, lefts, firsts, ledger.cover.pieces)
   claim every index, cause in causes {
-    left.charged_time(keys, keys[sum.key], right, causes, cause)
+    left.time_lost_to(keys, keys[sum.key], right, causes, cause, shortest)
       == ledger.time_charged(ledger.causes[index], sum.pieces)
   } by {
     pieces = split.charged_to(ledger.causes[index], ledger.cover.pieces, ledger.causes)
     prove every own, stretch in lefts {
       every position in stretch.start..stretch.end {
-        right.blames(causes, cause, left.groups[own], position)
+        right.charges_to(causes, cause, left.groups[own], position, shortest)
           == timeline.hold(pieces, timeline.place_of(stretch.group, position))
       }
     } by {
-      same_blame(right, rights, causes, ledger, index, left.groups[own], stretch)
+      same_blame(right, rights, causes, ledger, index, left.groups[own], stretch, shortest)
     }
 
     measure.counted_once(sum.pieces, lefts, firsts, sum.key, at => timeline.hold(pieces, at))
@@ -127,7 +176,7 @@ proof fn same_charges<P: Point, Group: Key, K: Key, Cause: Key>(
       keys,
       firsts,
       sum.key,
-      (group, position) => right.blames(causes, cause, group, position),
+      (group, position) => right.charges_to(causes, cause, group, position, shortest),
       at => timeline.hold(pieces, at),
     )
   }
@@ -142,6 +191,7 @@ proof fn same_blame<P: Point, Group: Key, Cause: Key>(
   index: Int,
   group: Group,
   stretch: Stretch,
+  shortest: Int,
 ) {
   require have_same_ends(rights, right.spans), causes.size == rights.size, 0 <= index < causes.size
   require every other, each in rights {
@@ -149,24 +199,80 @@ proof fn same_blame<P: Point, Group: Key, Cause: Key>(
   }
 
   require sums.are_first_indexes(ledger.causes, causes)
-  require every piece in ledger.cover.pieces { timeline.is_charged_rightly(piece, rights) }
-  require every each in rights { timeline.take_up(ledger.cover.pieces, each) }
+  require are_bridged_pieces(ledger.cover.pieces, rights, shortest)
   claim every position in stretch.start..stretch.end {
-    right.blames(causes, causes[index], group, position) == timeline.hold(
+    right.charges_to(causes, causes[index], group, position, shortest) == timeline.hold(
       split.charged_to(ledger.causes[index], ledger.cover.pieces, ledger.causes),
       timeline.place_of(stretch.group, position),
     )
   } by {
     at = timeline.place_of(stretch.group, position)
+    same_cover(right, rights, ledger.cover.pieces, group, stretch, position, shortest)
 
     if ledger.cover.pieces.first_where(piece => piece.start <= at < piece.end) is some(piece) {
-      prove every other, each in right.spans {
-        if right.groups[other] == group and each.holds(position) {
-          (right.spans[piece.index].start.position(), piece.index) <= (each.start.position(), other)
-        }
-      }
-    } else {
-      prove every each in rights { not measure.includes(each, at) }
+      prove gaps.is_bridged_rightly(piece, rights, shortest)
+      prove timeline.hold(
+        split.charged_to(ledger.causes[index], ledger.cover.pieces, ledger.causes),
+        at,
+      ) == (causes[piece.index] == causes[index])
+      piece_is_blamed(
+        right,
+        rights,
+        causes,
+        causes[index],
+        piece,
+        group,
+        stretch,
+        position,
+        shortest,
+      )
+    }
+  }
+}
+
+proof fn piece_is_blamed<P: Point, Group: Key, Cause: Key>(
+  right: Spans<P, Group>,
+  rights: [Stretch],
+  causes: [Cause],
+  cause: Cause,
+  piece: timeline.Piece,
+  group: Group,
+  stretch: Stretch,
+  position: Int,
+  shortest: Int,
+) {
+  require have_same_ends(rights, right.spans), causes.size == rights.size
+  require every other, each in rights {
+    (each.group == stretch.group) == (right.groups[other] == group)
+  }
+
+  require gaps.is_bridged_rightly(piece, rights, shortest), stretch.start <= position < stretch.end
+  require piece.start <= timeline.place_of(stretch.group, position) < piece.end
+  require right.counts_as_covered(group, position, shortest)
+  claim right.charges_to(causes, cause, group, position, shortest) == (causes[piece.index] == cause)
+
+  own = rights[piece.index]
+  prove own.group == stretch.group
+
+  // In a gap, the position that decides is the last one of the piece's own stretch.
+  deciding = min(position, own.end - 1)
+  prove right.includes(piece.index, group, deciding)
+  prove every other, each in right.spans {
+    if right.includes(other, group, deciding) {
+      (right.spans[piece.index].start.position(), piece.index) <= (each.start.position(), other)
+    }
+  }
+
+  prove right.blames(causes, cause, group, deciding) == (causes[piece.index] == cause)
+  if position >= own.end {
+    prove every other, each in rights {
+      if right.takes_time(other, group) { each.end <= own.end or position < each.start }
+    }
+
+    prove not right.covers(group, position)
+    prove right.is_last_to_end(piece.index, group, position)
+    prove every last in 0..rights.size {
+      if right.is_last_to_end(last, group, position) { right.spans[last].end.position() == own.end }
     }
   }
 }
