@@ -22,6 +22,7 @@ pub data Inputs<P: Point, Group> {
   minimum: P.Length?,
   length: P.Length,
   gap: ShortestGap<P.Length>?,
+  other_gap: ShortestGap<P.Length>?,
 }
 
 fn make_calls<P: Point, Group: Key + Copy>(inputs: Inputs<P, Group>) {
@@ -35,6 +36,10 @@ fn make_calls<P: Point, Group: Key + Copy>(inputs: Inputs<P, Group>) {
   _ = total_and_cut(left, right, inputs.keys, inputs.minimum, inputs.gap)
   _ = total_by_default(left, right, inputs.keys, inputs.causes)
   _ = left.totals_by_cause(right, inputs.keys, inputs.causes, inputs.minimum, inputs.gap)
+  _ = cut_around_gap(left, right, inputs.gap, inputs.span)
+  _ = total_with_two_gaps(left, right, inputs.keys, inputs.minimum, inputs.gap, inputs.other_gap)
+  _ = cut_without_gaps(left, right)
+  _ = total_without_gaps(left, right, inputs.keys, inputs.causes, inputs.minimum)
   _ = inputs.span.length()
   _ = round_trip(inputs.span.start)
   _ = greatest<P>()
@@ -251,6 +256,136 @@ fn total_by_default<P: Point, Group: Key + Copy>(
   }
 
   (left.totals(right, keys), left.totals_by_cause(right, keys, causes))
+}
+
+// These claims only speak of what's really covered, so they'd catch a slip in `counts_as_covered`.
+// `span` is any span at all.
+fn cut_around_gap<P: Point, Group: Key + Copy>(
+  left: Spans<P, Group>,
+  right: Spans<P, Group>,
+  gap: ShortestGap<P.Length>?,
+  span: Span<P>,
+) -> List<Coverage<P>> {
+  claim every index, pieces in result {
+    every group: Group {
+      every position: Int {
+        if left.includes(index, group, position) {
+          is_lost = pieces.covered.count(piece => piece.holds(position)) > 0
+          if right.covers(group, position) {
+            is_lost
+          } else if span.holds(position) and right.has_gap(group, span) {
+            is_lost == (span.steps() < gap_steps(gap))
+          } else if is_lost {
+            right.covers_either_side(group, position)
+          } else {
+            true
+          }
+        }
+      }
+    }
+  }
+
+  prove every group: Group {
+    every position: Int {
+      is_lost = right.counts_as_covered(group, position, gap_steps(gap))
+      right.covers(group, position)
+        or ((not is_lost or right.covers_either_side(group, position))
+          and if span.holds(position) and right.has_gap(group, span) {
+            is_lost == (span.steps() < gap_steps(gap))
+          })
+    }
+  } by {
+    spanjoin.only_gaps_count(right, group, position, span, gap_steps(gap))
+  }
+
+  left.coverage(right, gap)
+}
+
+// A greater shortest gap loses no row, never makes covered time less, and changes no whole.
+fn total_with_two_gaps<P: Point, Group: Key + Copy>(
+  left: Spans<P, Group>,
+  right: Spans<P, Group>,
+  keys: [Text],
+  minimum: P.Length?,
+  lesser: ShortestGap<P.Length>?,
+  greater: ShortestGap<P.Length>?,
+) -> (List<Total<Text, P.Length>>, List<Total<Text, P.Length>>) {
+  claim if succeeds and gap_steps(lesser) <= gap_steps(greater) {
+    every row in result.0 {
+      any other in result.1 {
+        other.key == row.key and other.whole == row.whole and other.covered >= row.covered
+      }
+    }
+  }
+
+  prove every key in keys {
+    if gap_steps(lesser) <= gap_steps(greater) {
+      left.lost_time(keys, key, right, gap_steps(lesser))
+        <= left.lost_time(keys, key, right, gap_steps(greater))
+    }
+  } by {
+    spanjoin.lost_time_grows(left, right, keys, key, gap_steps(lesser), gap_steps(greater))
+  }
+
+  (left.totals(right, keys, minimum, lesser), left.totals(right, keys, minimum, greater))
+}
+
+// With the shortest gap left out, time is only covered, or charged, if an item really covers it.
+
+fn cut_without_gaps<P: Point, Group: Key + Copy>(
+  left: Spans<P, Group>,
+  right: Spans<P, Group>,
+) -> List<Coverage<P>> {
+  claim every index, pieces in result {
+    every group: Group {
+      every position: Int {
+        if left.includes(index, group, position) {
+          pieces.covered.count(piece => piece.holds(position)) == Int(right.covers(group, position))
+        }
+      }
+    }
+  }
+
+  left.coverage(right)
+}
+
+fn total_without_gaps<P: Point, Group: Key + Copy>(
+  left: Spans<P, Group>,
+  right: Spans<P, Group>,
+  keys: [Text],
+  causes: [Int],
+  minimum: P.Length?,
+) -> (List<Total<Text, P.Length>>, List<SplitTotal<Text, Int, P.Length>>) {
+  claim if succeeds {
+    every row in result.0 {
+      row.covered.position() == left.covered_time(keys, row.key, right)
+    }
+  }
+
+  claim if succeeds {
+    every row in result.1 {
+      left.are_charges_of(row.causes, keys, row.key, right, causes)
+    }
+  }
+
+  claim every key in keys {
+    left.covered_time(keys, key, right)
+      == left.time_where(keys, key, (group, position) => right.covers(group, position))
+  }
+
+  claim every key in keys {
+    every cause in causes {
+      left.charged_time(keys, key, right, causes, cause) == left.time_where(
+        keys,
+        key,
+        (group, position) => right.blames(causes, cause, group, position),
+      )
+    }
+  } by {
+    spanjoin.no_gap_is_charged(left, right, keys, key, causes, cause)
+  }
+
+  (left.totals(right, keys, minimum), left.totals_by_cause(right, keys, causes, minimum))
 }
 
 // The claim on `length()` is in positions, and lets it panic. These say that it returns whenever

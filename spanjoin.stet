@@ -3,7 +3,7 @@
 
 pub module
 
-part proofs/totals
+part proofs/gaps, proofs/totals
 
 import ./core/cover
 import ./core/gaps { bridged_pieces }
