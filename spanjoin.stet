@@ -444,14 +444,6 @@ pub fn Spans.totals_by_cause<P: Point, Group: Key + Copy, K: Key + Copy, Cause: 
         and is_total_of(without_causes(row), found[index], keys)
     }
 
-    invariant every row in rows {
-      row.causes.sum(charge => charge.length.position()) == row.covered.position()
-    }
-
-    invariant every row in rows {
-      @is_split_of(row.causes, keys, row.key, right, causes, gap_steps(gap))
-    }
-
     Total { key, whole, covered, uncovered } = total<K, P.Length>(sum, keys)
     shares = ledger.shares(sum.pieces)
     proof measure.counted_once(

@@ -18,6 +18,7 @@ pub fn bridged_pieces(stretches: [Stretch], shortest: Int) -> List<Piece> {
   var pieces = pieces_of(stretches)
   spec exact = pieces
   for next in 1..pieces.size {
+    // Only the ends move, and each depends on just the piece that follows.
     invariant pieces.size == exact.size and every k, piece in pieces {
       piece.start == exact[k].start
         and piece.index == exact[k].index
@@ -99,20 +100,12 @@ spec fn are_bridged(pieces: [Piece], exact: [Piece], stretches: [Stretch], short
 proof fn only_short_gaps(pieces: [Piece], exact: [Piece], stretches: [Stretch], shortest: Int) {
   require are_bridged(pieces, exact, stretches, shortest)
   claim every k, piece in pieces { is_bridged_rightly(piece, stretches, shortest) } by {
-    prove is_charged_rightly(exact[k], stretches)
     if piece.end != exact[k].end {
       (before, after) = (exact[k], exact[k + 1])
-      prove is_charged_rightly(after, stretches)
       prove every at in before.end..after.start { not hold(exact, at) }
       prove every other in stretches {
         other.start == other.end or end_of(other) <= before.end or after.start <= start_of(other)
-      } by {
-        at = max(start_of(other), before.end)
-        prove if at < end_of(other) { hold(exact, at) }
       }
-
-      prove start_of(stretches[after.index]) == after.start
-      prove are_close(stretches[before.index], stretches[after.index], shortest)
     }
   }
 }
@@ -121,10 +114,6 @@ proof fn all_short_gaps(pieces: [Piece], exact: [Piece], stretches: [Stretch], s
   require are_bridged(pieces, exact, stretches, shortest)
   claim every stretch in stretches { take_up(pieces, stretch) }
   claim fill_short_gaps(pieces, stretches, shortest)
-
-  prove every k, piece in exact {
-    pieces[k].start == piece.start and piece.end <= pieces[k].end
-  }
 
   prove every before in stretches {
     every after in stretches {
@@ -155,13 +144,8 @@ proof fn is_filled(
 
   if exact.find_last_where(piece => piece.start <= at) is some(k) {
     if exact[k].end <= at {
-      prove k + 1 < exact.size and end_of(before) <= exact[k].end
       prove at < exact[k + 1].start <= start_of(after)
       prove is_charged_rightly(exact[k], stretches) and is_charged_rightly(exact[k + 1], stretches)
-      prove stretches[exact[k].index].group == before.group
-      prove stretches[exact[k + 1].index].group == before.group
     }
-
-    prove pieces[k].start <= at < pieces[k].end
   }
 }

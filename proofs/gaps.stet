@@ -41,18 +41,6 @@ internal proof fn only_gaps_count<P: Point, Group: Key>(
       right.covers(group, each.start.position()) and right.covers(group, each.end.position() - 1)
     }
   }
-
-  (start, end) = (span.start.position(), span.end.position())
-  if span.holds(position) and right.has_gap(group, span) {
-    prove every index, each in right.spans {
-      if right.takes_time(index, group) {
-        each.end.position() <= start or end <= each.start.position()
-      }
-    } by {
-      at = max(start, each.start.position())
-      prove if at < each.end.position() { right.covers(group, at) }
-    }
-  }
 }
 
 internal proof fn lost_time_grows<P: Point, Group: Key, K: Key>(

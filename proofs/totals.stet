@@ -121,20 +121,6 @@ proof fn same_cover<P: Point, Group: Key>(
   require are_bridged_pieces(pieces, rights, shortest)
   claim right.counts_as_covered(group, position, shortest)
     == timeline.hold(pieces, timeline.place_of(stretch.group, position))
-
-  at = timeline.place_of(stretch.group, position)
-  if pieces.first_where(piece => piece.start <= at < piece.end) is some(piece) {
-    prove gaps.is_bridged_rightly(piece, rights, shortest)
-    own = rights[piece.index]
-    if at < timeline.end_of(own) {
-      prove right.includes(piece.index, group, position)
-    } else if rights.find_where(
-      each => gaps.are_close(own, each, shortest) and timeline.start_of(each) == piece.end
-    ) is some(after) {
-      prove right.takes_time(piece.index, group) and right.takes_time(after, group)
-      prove right.counts_as_covered(group, position, shortest)
-    }
-  }
 }
 
 proof fn same_charges<P: Point, Group: Key, K: Key, Cause: Key>(
@@ -210,11 +196,6 @@ proof fn same_blame<P: Point, Group: Key, Cause: Key>(
     same_cover(right, rights, ledger.cover.pieces, group, stretch, position, shortest)
 
     if ledger.cover.pieces.first_where(piece => piece.start <= at < piece.end) is some(piece) {
-      prove gaps.is_bridged_rightly(piece, rights, shortest)
-      prove timeline.hold(
-        split.charged_to(ledger.causes[index], ledger.cover.pieces, ledger.causes),
-        at,
-      ) == (causes[piece.index] == causes[index])
       piece_is_blamed(
         right,
         rights,
