@@ -165,19 +165,24 @@ These are proved for lists of any size:
 - An item's count is the number of its pairs. Its largest overlap is the one of its pairs that shares
   the most, with a tie going to the lowest right index, and is none only if it has no pairs.
 - Every point of an item's span is in exactly one of its pieces, which is a covered one if and only
-  if an item of its group covers that point. No piece is empty, reaches outside the span, or could be
-  joined to another of its kind.
+  if an item of its group covers that point, or it's in a gap that's shorter than the length you
+  gave. No piece is empty, reaches outside the span, or could be joined to another of its kind.
+- A gap counts whole or not at all, wherever a left item starts or ends. Time before a group's first
+  item or after its last never counts as covered, and nor does any gap if `gap` is left out or zero.
+- With a greater shortest gap, every row is still there, with the same whole and no less covered,
+  unless the call fails because a row that now meets the minimum doesn't fit.
 - `spans` and `grouped_spans` keep what your functions return. They fail only if an item ends before
   it starts, and then name the first such item. `pairs`, `counts` and `largest_overlaps` fail only
-  for a negative minimum.
+  for a negative minimum, and `shortest_gap` fails just for a negative length.
 - `totals` has one row for each key that meets the minimum, in order of first appearance, and no
   others. With the minimum left out, every key has a row.
 - A row's lengths are what you'd get by counting each point of its items' spans once in each group.
-  They agree with those items' pieces from `coverage`, and covered plus uncovered is the whole.
+  They agree with those items' pieces from `coverage` with the same `gap`, and covered plus uncovered
+  is the whole.
 - Each cause has just the time in which its item was the first to have started, with a tie going to
-  the lowest index. A row lists each that has any, once and in the order above, and they add up to
-  its covered time. Given one cause for each item, `totals_by_cause` otherwise returns the same rows
-  as `totals`, or fails in the same way.
+  the lowest index, and each short gap that directly follows such time. A row lists each that has
+  any, once and in the order above, and they add up to its covered time. Given one cause for each
+  item, `totals_by_cause` otherwise returns the same rows as `totals`, or fails in the same way.
 - The totals fail only for the wrong number of keys or causes, a negative minimum, or a row that
   meets the minimum and doesn't fit its type.
 - Every call in the table always comes to an end, and never panics, unless memory runs out.
@@ -198,14 +203,14 @@ Where the proofs stop:
   put `claim never panics` on the function that makes it. The stricter line `must not panic` rejects
   these calls.
 
-`stet add` reports 6 calls of `panic` and 32 unproved guards, since it counts them without the
+`stet add` reports 6 calls of `panic` and 35 unproved guards, since it counts them without the
 package's full proofs. Those guards are still checked at run time. With the built-in types, the
 proofs above show that none of them can fail, and that only `length()` can reach a `panic`.
 
 These are only tested:
 - The speed. tests/speed.tests counts each call's steps on lists of 32,768 items, in several shapes
-  and under every rule, and fails at a few times what they take today. That's also what checks that
-  counts, largest overlaps and totals don't build the pairs.
+  and under every rule, with and without a shortest gap, and fails at a few times what they take
+  today. That's also what checks that counts, largest overlaps and totals don't build the pairs.
 - A `Point` of a caller's own. Like the built-in ones, it's run through each join, `coverage` and
   the totals, and compared with a version that checks every combination.
 - That `TotalTooLong` names the first row that doesn't fit, if there are several.
