@@ -104,8 +104,8 @@ range of its type, though `length()` panics if its answer doesn't fit.
 A `Point` of your own gives each value a whole-number `position`, and its `at` has to turn that back
 into the same value. A call panics if it's given a point, a minimum or a shortest gap that doesn't
 come back, such as one that `position` rounds. Later points need greater positions, and one step has
-to be one step of the `Length`, so if that's a Duration, count in microseconds. Otherwise the answers
-will be wrong.
+to be one step of the `Length`, so if that's a Duration, count in microseconds. Otherwise the
+answers will be wrong.
 
 ## Totals
 `keys` has a key for each left item, and `causes` has a cause for each right item, in their lists'
@@ -138,10 +138,11 @@ Power that comes back for a few minutes is no use to anyone. To count such time 
   Instants neither make a gap nor split one.
 - A gap that's shorter than the length you gave counts as covered, and makes one piece with the
   covered time on either side. A gap of that length or more stays uncovered, all of it.
-- A gap is measured whole, wherever a left item starts or ends. Pieces still stop at the item's ends.
+- A gap is measured whole, wherever a left item starts or ends. Pieces still stop at the item's
+  ends.
 - A row's `covered` includes these gaps, so they count toward `minimum`.
-- `totals_by_cause` charges all of such a gap to the cause that has the time directly before it, even
-  if that was before the left item began. So the causes still add up to `covered`.
+- `totals_by_cause` charges all of such a gap to the cause that has the time directly before it,
+  even if that was before the left item began. So the causes still add up to `covered`.
 
 ## Speed
 For n items, each call takes about n log n steps, plus the size of its answer. So counts, largest
@@ -177,8 +178,8 @@ These are proved for lists of any size:
 - `totals` has one row for each key that meets the minimum, in order of first appearance, and no
   others. With the minimum left out, every key has a row.
 - A row's lengths are what you'd get by counting each point of its items' spans once in each group.
-  They agree with those items' pieces from `coverage` with the same `gap`, and covered plus uncovered
-  is the whole.
+  They agree with those items' pieces from `coverage` with the same `gap`, and covered plus
+  uncovered is the whole.
 - Each cause has just the time in which its item was the first to have started, with a tie going to
   the lowest index, and each short gap that directly follows such time. A row lists each that has
   any, once and in the order above, and they add up to its covered time. Given one cause for each
