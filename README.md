@@ -158,16 +158,18 @@ With a million unsorted items on each side, test/large.stet measured at most abo
 `totals_by_cause`, 3.5 s for `largest_overlaps` and 2 s for `totals`. Each other call took under 1 s.
 
 ## What's proved and what's tested
-These are proved for lists of any size:
+These are proved for lists of any size, whose points are Ints, Moments, Durations or Dates. With a
+`Point` of your own they're only tested, and a call can panic.
 - The pairs are exactly those that checking every combination would find, each listed once and in
   order, with all that its two spans share.
 - Items of different groups are never paired, and spans that only touch aren't unless you ask.
   Leaving out `rule` and `touching` is the same as passing `:overlaps` and `false`.
 - An item's count is the number of its pairs. Its largest overlap is the one of its pairs that shares
   the most, with a tie going to the lowest right index, and is none only if it has no pairs.
-- Every point of an item's span is in exactly one of its pieces, which is a covered one if and only
-  if an item of its group covers that point, or it's in a gap that's shorter than the length you
-  gave. No piece is empty, reaches outside the span, or could be joined to another of its kind.
+- An item's pieces rebuild its span exactly, without overlapping. No piece is empty, or could be
+  joined to another of its kind.
+- The covered pieces have just the time that a right item of the same group covers, and the time in
+  gaps that are shorter than the length you gave.
 - A gap counts whole or not at all, wherever a left item starts or ends. Time before a group's first
   item or after its last never counts as covered, and nor does any gap if `gap` is left out or zero.
 - With a greater shortest gap, every row is still there, with the same whole and no less covered,
@@ -177,13 +179,14 @@ These are proved for lists of any size:
   for a negative minimum, and `shortest_gap` fails just for a negative length.
 - `totals` has one row for each key that meets the minimum, in order of first appearance, and no
   others. With the minimum left out, every key has a row.
-- A row's lengths are what you'd get by counting each point of its items' spans once in each group.
-  They agree with those items' pieces from `coverage` with the same `gap`, and covered plus
-  uncovered is the whole.
-- Each cause has just the time in which its item was the first to have started, with a tie going to
-  the lowest index, and each short gap that directly follows such time. A row lists each that has
-  any, once and in the order above, and they add up to its covered time. Given one cause for each
-  item, `totals_by_cause` otherwise returns the same rows as `totals`, or fails in the same way.
+- Within a group, a row counts no time twice and misses none. Its lengths agree with its items'
+  pieces from `coverage` with the same `gap`, and covered plus uncovered is the whole.
+- Covered time is charged to the cause of the item that started first, of those that cover it, with
+  a tie going to the lowest index. A short gap goes to the cause of the time directly before it.
+- A row lists each cause that was charged any time, once, in the order given under "Totals". They
+  add up to its covered time.
+- Asking for causes changes nothing else. If there's one for each right item, `totals_by_cause`
+  returns the same rows as `totals`, or fails in the same way.
 - The totals fail only for the wrong number of keys or causes, a negative minimum, or a row that
   meets the minimum and doesn't fit its type.
 - Every call in the table always comes to an end, and never panics, unless memory runs out.
@@ -196,13 +199,14 @@ These are checked on every call, which panics if they don't hold:
   fit is never returned.
 
 Where the proofs stop:
-- They're checked for the four built-in types of point, each with one type of group, key and cause,
-  and with functions that read a field (proved.stet). They take std's claims, as on its sorts, as
-  given.
+- Each type of point is proved with one type of group, key and cause, and with functions that just
+  read a field (proved.stet). The proofs trust what Stet's standard library says of itself, such as
+  that its sorts work.
 - Nothing checks that a `Point` of your own has its positions in the right order, or in the steps of
-  its `Length`, or that your own functions return. To prove that a call can't panic with your types,
-  put `claim never panics` on the function that makes it. The stricter line `must not panic` rejects
-  these calls.
+  its `Length`. If it doesn't, you can get wrong answers with no warning.
+- The functions that you pass in may panic or never return. To prove that a call can't panic with
+  your own types and functions, put `claim never panics` on the function that makes it. The stricter
+  line `must not panic` rejects these calls.
 
 `stet add` reports 6 calls of `panic` and 35 unproved guards, since it counts them without the
 package's full proofs. Those guards are still checked at run time. With the built-in types, the
