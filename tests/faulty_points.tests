@@ -6,7 +6,7 @@ import spanjoin { Point, Rule, Span, Spans, Total, TotalTooLong, shortest_gap, s
 import tasks
 import ./model { Item, Sketch, items_of }
 
-fn panics<R: Copy + Owned, E: Copy>(work: concurrent fn() -> R fails E) -> Bool {
+pub fn panics<R: Copy + Owned, E: Copy>(work: concurrent fn() -> R fails E) -> Bool {
   sim.allow_panics(1)
   _ = tasks.isolated(work) catch tasks.StopReport(report) {
     expect report.reason == :panic
