@@ -5,8 +5,11 @@ import time { Date, DayNumber }
 // A type whose values lie along a line, a whole number of steps apart. Floats don't, which keeps
 // every length and every test for touching exact.
 pub trait Point: Plain + Ordered {
-  // What the distance between two points is measured in. One step of it is one step of the point.
+  // What the distance between two points is measured in. Its zero has to be at position 0.
   type Length: Point
+
+  // How long one step is, such as one year. This length has to be at position 1.
+  const step: Self.Length
 
   // The number of steps from a fixed origin. A later point has a greater position.
   position(self) -> Int
@@ -30,12 +33,14 @@ pub fn checked_position<P: Point>(point: P) -> Int {
 
 pub Int is Point {
   Length = Int
+  step = 1
   fn position(self) -> Int { self }
   fn at(position: Int) -> Int { position }
 }
 
 pub Duration is Point {
   Length = Duration
+  step = 1us
   greatest_position = 1 << 60
   fn position(self) -> Int { @micros() }
   fn at(position: Int) -> Duration {
@@ -45,6 +50,7 @@ pub Duration is Point {
 
 pub Moment is Point {
   Length = Duration
+  step = 1us
   greatest_position = 1 << 59
   fn position(self) -> Int { @micros() }
   fn at(position: Int) -> Moment {
@@ -55,6 +61,7 @@ pub Moment is Point {
 // The length of a span of dates is a number of days.
 pub Date is Point {
   Length = Int
+  step = 1
   greatest_position = 2_932_896  // This is 31 December 9999.
   fn position(self) -> Int { @day_number() }
   fn at(position: Int) -> Date {

@@ -23,6 +23,7 @@ Time is Ordered
 
 Time is Point {
   Length = Int
+  step = 1
   fn position(self) -> Int { @hour }
   fn at(position: Int) -> Time { Time { hour: position, minute: 0 } }
 }
@@ -44,6 +45,7 @@ Reading is Ordered
 
 Reading is Point {
   Length = Reading
+  step = sound(1)
   fn position(self) -> Int { @reported }
   fn at(position: Int) -> Reading { sound(position) }
 }
@@ -104,6 +106,7 @@ Level is Ordered
 
 Level is Point {
   Length = Level
+  step = Level { value: 1 }
   fn position(self) -> Int { @value }
   fn at(position: Int) -> Level { Level { value: i8.wrap(position) } }
 }
@@ -142,6 +145,7 @@ Floor is Ordered
 
 Floor is Point {
   Length = Floor
+  step = Floor { number: 1 }
   greatest_position = 127
   fn position(self) -> Int { @number }
   fn at(position: Int) -> Floor { Floor { number: i8(position) } }

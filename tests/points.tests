@@ -14,7 +14,7 @@ fn pair_of<P: Point>(pair: Pair<Int>, point: fn(Int) -> P) -> Pair<P> {
 }
 
 // `longest` is the greatest minimum or shortest gap to try.
-fn agrees_with_model<P: Point>(
+pub fn agrees_with_model<P: Point>(
   lefts: [Item],
   rights: [Item],
   longest: Int,
@@ -107,6 +107,7 @@ Marker is Ordered
 
 Marker is Point {
   Length = Int
+  step = 1
   fn position(self) -> Int { @meters }
   fn at(position: Int) -> Marker { Marker { meters: position } }
 }

@@ -16,6 +16,7 @@ type Year = distinct Int
 
 Year is Point {
   Length = Year
+  step = Year(1)
   fn position(self) -> Int { Int(self) - 1970 }
   fn at(position: Int) -> Year { Year(position + 1970) }
 }
@@ -33,6 +34,7 @@ type Offset = distinct Int
 
 Offset is Point {
   Length = Offset
+  step = Offset(1)
   fn position(self) -> Int { Int(self) + 500 }
   fn at(position: Int) -> Offset { Offset(position - 500) }
 }
@@ -50,6 +52,7 @@ type Minute = distinct Int
 
 Minute is Point {
   Length = Duration
+  step = 1m
   fn position(self) -> Int { Int(self) }
   fn at(position: Int) -> Minute { Minute(position) }
 }

@@ -6,9 +6,9 @@ import time { Date }
 import ./model { Item, Labeled, items_of, long_lists, plain_rows, small_spans }
 import ./points { days_after_1970, microseconds }
 
-data Inputs { lefts: List<Item>, rights: List<Item>, keys: List<Int>, causes: List<Int> }
+pub data Inputs { lefts: List<Item>, rights: List<Item>, keys: List<Int>, causes: List<Int> }
 
-fn inputs_of(
+pub fn inputs_of(
   lefts: [Labeled],
   rights: [Labeled],
   least: Int = Int.min_value(),
@@ -23,7 +23,7 @@ fn inputs_of(
 }
 
 // `longest` is the greatest length that the type can hold.
-fn agrees_with_model<P: Point>(
+pub fn agrees_with_model<P: Point>(
   inputs: Inputs,
   longest: Int,
   point: readonly fn(Int) -> P,
@@ -142,6 +142,7 @@ Tick is Ordered
 
 Tick is Point {
   Length = Duration
+  step = 1us
   fn position(self) -> Int { @micros }
   fn at(position: Int) -> Tick { Tick { micros: position } }
 }
