@@ -18,8 +18,8 @@
    counts and largest overlaps don't build or visit the pairs, and nor do plain totals. The one
    exception is a split by cause, when there are many causes and left items meet many right items.
 8. Every call ends. None panics, except for a single span's length that doesn't fit its type, a total
-   that doesn't fit a length type of my own, or a point of my own type that doesn't come back from
-   its position.
+   that doesn't fit a length type of my own which doesn't say how much it holds, or a point of my own
+   type that doesn't come back from its position, or whose step isn't at position 1.
 9. No point, minimum or shortest gap of mine is ever rounded or moved.
 10. Within a group, no time is counted twice or missed: a row's lengths agree with its items' pieces,
     and covered plus uncovered is exactly the whole.
@@ -31,6 +31,8 @@
 14. Time that no outage covers counts as covered only if it's in a gap that's shorter than the length
     I gave, and then it always does.
 15. Giving a greater length never makes my covered time less, and never changes a row's whole.
+16. If my type of point states its step truly, and keeps README.md's other rules, I get the right
+    lengths or a refusal, wherever its positions start and whatever its unit.
 
 ## Other rules
 - The rule for matching doesn't decide what's covered. Any span of the same group covers, however
@@ -50,3 +52,4 @@
   number of causes, a negative minimum, a total that doesn't fit.
 - `TotalTooLong` is about the first row that doesn't fit, and gives the index of its first item.
 - A negative shortest gap is refused as it's made, so before any fault of the call that it's for.
+- An empty list has no points, so it isn't refused for its type's step.

@@ -8,7 +8,8 @@ pub trait Point: Plain + Ordered {
   // What the distance between two points is measured in. Its zero has to be at position 0.
   type Length: Point
 
-  // How long one step is, such as one year. This length has to be at position 1.
+  // How long one step is, such as one year. A call panics if it's given a point of this type,
+  // unless this length is at position 1.
   const step: Self.Length
 
   // The number of steps from a fixed origin. A later point has a greater position.
@@ -24,8 +25,13 @@ pub trait Point: Plain + Ordered {
 }
 
 // The position of a point that came from a caller. Their own type may break the trait's rules, as
-// by rounding, and every answer would then be about some other point.
+// by rounding, and every answer would then be about some other point, or in some other unit.
 pub fn checked_position<P: Point>(point: P) -> Int {
+  // The second test is for a step that its own type rounds to position 1.
+  if P.step.position() != 1 or P.Length.at(1) != P.step {
+    panic("this Point's `step` isn't exactly at position 1 of its `Length`")
+  }
+
   position = point.position()
   if P.at(position) != point { panic("this Point's `at` doesn't undo its `position`") }
   position
