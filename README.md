@@ -101,11 +101,45 @@ supported, so round them to a whole unit first. For another integer type, such a
 have your functions convert it, as in `shift => Int(shift.start)`. A span can run over the whole
 range of its type, though `length()` panics if its answer doesn't fit.
 
-A `Point` of your own gives each value a whole-number `position`, and its `at` has to turn that back
-into the same value. A call panics if it's given a point, a minimum or a shortest gap that doesn't
-come back, such as one that `position` rounds. Later points need greater positions, and one step has
-to be one step of the `Length`, so if that's a Duration, count in microseconds. Otherwise the
-answers will be wrong.
+## Points of your own
+A `Point` of your own names its type of `Length`, says how long one of its steps is, and gives each
+value a whole-number `position`:
+
+```stet
+import local/spanjoin { Point, spans }
+
+type Year = distinct Int
+
+Year is Point {
+  Length = Int
+  step = 1  // One step is one year.
+  fn position(self) -> Int { Int(self) - 1970 }
+  fn at(position: Int) -> Year { Year(position + 1970) }
+}
+
+fn main() {
+  terms = spans([(2020, 2030)], term => Year(term.0), term => Year(term.1))
+  leave = spans([(2022, 2025)], away => Year(away.0), away => Year(away.1))
+  for row in terms.totals(leave, ["Ann"]) {
+    // Prints "Ann was away for 3 years of 10".
+    Console.print("{row.key} was away for {row.covered} years of {row.whole}")
+  }
+}
+```
+
+- `step` is how far it is from one position to the next, as a value of the `Length`, such as one
+  year or one minute. If you leave it out, your program doesn't build.
+- That value has to be at position 1, exactly. If it isn't, any call that's given one of the type's
+  points panics, and nothing is converted for you. So if your lengths are Durations, count in
+  microseconds, and write `step = 1us`. A type that counts minutes is refused.
+- The `Length` is a `Point` too, and its zero has to be at position 0. So the years above can't be
+  their own `Length`, since they count from 1970, but they can have whole numbers as lengths.
+- `at` has to turn a position back into the same value. A call panics if it's given a point, a
+  minimum or a shortest gap that doesn't come back, such as one that `position` rounds.
+- Later points need greater positions.
+
+A type that misstates its step can't be caught. If it counts minutes and says `step = 1us`, its
+lengths will be wrong.
 
 ## Totals
 `keys` has a key for each left item, and `causes` has a cause for each right item, in their lists'
@@ -194,7 +228,8 @@ These are proved for lists of any size, whose points are Ints, Moments, Duration
   Moments and Dates.
 
 These are checked on every call, which panics if they don't hold:
-- Each point, minimum and shortest gap that's used comes back unchanged from its position.
+- Each point, minimum and shortest gap that's used comes back unchanged from its position, and its
+  type's `step` is at position 1.
 - The answer of `length()` is exact, and so is a total in a `Length` of your own. One that doesn't
   fit is never returned.
 
@@ -202,8 +237,9 @@ Where the proofs stop:
 - Each type of point is proved with one type of group, key and cause, and with functions that just
   read a field (proved.stet). The proofs trust what Stet's standard library says of itself, such as
   that its sorts work.
-- Nothing checks that a `Point` of your own has its positions in the right order, or in the steps of
-  its `Length`. If it doesn't, you can get wrong answers with no warning.
+- Nothing checks that a `Point` of your own has its positions in the right order, states its step
+  truly, or has a `Length` whose zero is at position 0. If it doesn't, you can get wrong answers
+  with no warning.
 - The functions that you pass in may panic or never return. To prove that a call can't panic with
   your own types and functions, put `claim never panics` on the function that makes it. The stricter
   line `must not panic` rejects these calls.
@@ -219,4 +255,6 @@ These are only tested:
 - A `Point` of a caller's own. Like the built-in ones, it's run through each join, `coverage` and
   the totals, and compared with a version that checks every combination.
 - That `TotalTooLong` names the first row that doesn't fit, if there are several.
-- That a faulty `Point` is refused wherever it's passed, and a sound one isn't.
+- That a faulty `Point` is refused wherever it's passed, and a sound one isn't. tests/scales.tests
+  tries several origins, units and types of length.
+- That a `Point` with no `step` doesn't build, and that this page's samples print what they say.
