@@ -114,6 +114,15 @@ test "a split among many causes doesn't visit those that an item doesn't meet" {
   expect within_sweeps(1, () => left.totals_by_cause(right, keys, causes).size) == key_count
 }
 
+test "a split at the mill isn't slowed by the dock's incident numbers" {
+  (mill, dock) = (0, 1)
+  outages = List.filled_by(size, i => item(2 * i, 2 * i + 1, mill))
+    + List.filled_by(size, i => item(2 * i, 2 * i + 1, dock))
+  (left, right) = (read_items(List.filled(size, item(0, 2 * size, mill))), read_items(outages))
+  (keys, causes) = (labels(size), labels(2) + labels(size).map(i => 2 + i))
+  expect within_sweeps(3, () => left.totals_by_cause(right, keys, causes).size) == size
+}
+
 test "a split does no work for the rows that the minimum leaves out" {
   (left, right) = striped()
   all = labels(size)
