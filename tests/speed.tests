@@ -123,6 +123,31 @@ test "a split at the mill isn't slowed by the dock's incident numbers" {
   expect within_sweeps(3, () => left.totals_by_cause(right, keys, causes).size) == size
 }
 
+// Where the other groups' shifts are in the left list, which decides how the groups are numbered.
+type OtherShifts = absent | first | last
+
+test "a split is fast for a group with few causes, however many the other groups have" {
+  (own_causes, other_groups) = (each(1, 3), each(1, 100, size))
+  (other_shifts, gap) = (each(OtherShifts.all), each(none, shortest_gap(2)))
+
+  // Each shift of group 0 meets at least half of its outages. Any other shift meets one.
+  own = List.filled_by(size, i => item(i, 2 * size))
+  others = List.filled_by(size, i => item(2 * i, 2 * i + 1, 1 + i % other_groups))
+  shifts = match other_shifts {
+    :absent => own
+    :first => others + own
+    :last => own + others
+  }
+
+  // Each of the other groups' outages has a different cause, and a few of those are group 0's too.
+  outages = others + List.filled_by(size, i => item(2 * i, 2 * i + 1))
+  causes = labels(size) + labels(own_causes)
+  (left, right) = (read_items(shifts), read_items(outages))
+  keys = List<Int>.filled_by(shifts.size, index => index)
+  expect within_sweeps(3, () => left.totals_by_cause(right, keys, causes, gap: gap).size)
+    == shifts.size
+}
+
 test "a split does no work for the rows that the minimum leaves out" {
   (left, right) = striped()
   all = labels(size)
