@@ -16,7 +16,8 @@
    is uncovered only if nothing covers it.
 7. No call's time grows with the number of combinations, unless its answer does. Under any rule,
    counts and largest overlaps don't build or visit the pairs, and nor do plain totals. The one
-   exception is a split by cause, when there are many causes and left items meet many right items.
+   exception is a split by cause, when a group has many causes and its left items meet many right
+   items.
 8. Every call ends. None panics, except for a single span's length that doesn't fit its type, a total
    that doesn't fit a length type of my own which doesn't say how much it holds, or a point of my own
    type that doesn't come back from its position, or whose step isn't at position 1.
@@ -33,6 +34,7 @@
 15. Giving a greater length never makes my covered time less, and never changes a row's whole.
 16. If my type of point states its step truly, and keeps README.md's other rules, I get the right
     lengths or a refusal, wherever its positions start and whatever its unit.
+17. A left item's split is fast if its own group has few causes, however many the other groups have.
 
 ## Other rules
 - The rule for matching doesn't decide what's covered. Any span of the same group covers, however

@@ -184,9 +184,10 @@ overlaps and plain totals stay fast even if everything overlaps. A shortest gap 
 noticeably slower.
 
 The exception is `totals_by_cause`. For each left item of a row that's returned, it takes up to log n
-more steps for each different cause in the whole right list, or for each right item that it meets,
-whichever there are fewer of. So it's fast if either number is small. At worst, when both are large,
-that's the left list's size times the number of causes times log n.
+more steps for each different cause in its own group, or for each right item that it meets,
+whichever there are fewer of. So it's fast if either number is small, however many causes the other
+groups have. At worst, when both are large, a group takes its number of left items times its number
+of causes times log n.
 
 With a million unsorted items on each side, test/large.stet measured at most about 4 s for
 `totals_by_cause`, 3.5 s for `largest_overlaps` and 2 s for `totals`. Each other call took under 1 s.

@@ -11,9 +11,12 @@ pub type Ledger {
   pub readonly cover: Timeline,
   pub readonly causes: List<Size>,
   by_cause: Map<Size, Timeline>,
+  // For each group, the causes that are charged any of its time.
+  causes_in: List<List<Size>>,
 }
-  claim every piece in @cover.pieces {
-    @causes.get(piece.index) is some(cause) and @by_cause.has(cause)
+  claim lists_every_cause(@causes_in, @cover.pieces, @causes)
+  claim every listed in @causes_in {
+    listed.all_distinct(cause => cause) and every cause in listed { @by_cause.has(cause) }
   }
   claim every cause, timeline in @by_cause {
     timeline.pieces == charged_to(cause, @cover.pieces, @causes)
@@ -22,6 +25,7 @@ pub type Ledger {
 // `causes` has each right item's cause.
 pub fn Ledger.new(take cover: Timeline, take causes: List<Size>) -> Ledger {
   proved require every piece in cover.pieces { piece.index < causes.size }
+  proved require every cause in causes { cause < causes.size }
   claim never panics
   claim terminates
   claim identical(result.cover, cover) and result.causes == causes
@@ -32,7 +36,54 @@ pub fn Ledger.new(take cover: Timeline, take causes: List<Size>) -> Ledger {
     by_cause[cause] = Timeline(pieces)
   }
 
-  Ledger { cover, causes, by_cause }
+  causes_in = causes_by_group(cover.pieces, causes)
+  Ledger { cover, causes, by_cause, causes_in }
+}
+
+// The result ends at the last group that has a piece. A set for each group would be simpler than a
+// list, but makes the split slower if there are many groups or causes.
+fn causes_by_group(pieces: [Piece], causes: [Size]) -> List<List<Size>> {
+  proved require are_in_order(pieces), every piece in pieces { piece.index < causes.size }
+  proved require every cause in causes { cause < causes.size }
+  claim never panics
+  claim terminates
+  claim lists_every_cause(result, pieces, causes)
+  claim every listed in result {
+    listed.all_distinct(cause => cause) and every cause in listed {
+      any piece in pieces { causes[piece.index] == cause }
+    }
+  }
+
+  groups = if pieces.last() is some(last) { last.group() + 1 } else { 0 }
+  var causes_in = List.filled(groups, List<Size>()), latest_group = List.filled(causes.size, -1)
+  for done, piece in pieces {
+    invariant lists_every_cause(causes_in, pieces[..done], causes)
+
+    // The groups come in order, so a cause is new to this one unless it's the latest to list it.
+    invariant every cause, latest in latest_group {
+      (done == pieces.size or latest <= pieces[done].group())
+        and (latest == -1 or (0 <= latest < groups and causes_in[latest].has(cause)))
+    }
+
+    invariant every group, listed in causes_in {
+      listed.all_distinct(cause => cause)
+        and every cause in listed { cause < causes.size and group <= latest_group[cause] }
+    }
+
+    invariant every listed in causes_in {
+      every cause in listed {
+        any each in pieces { causes[each.index] == cause }
+      }
+    }
+
+    (group, cause) = (piece.group(), causes[piece.index])
+    if latest_group[cause] != group {
+      latest_group[cause] = group
+      causes_in[group].push(cause)
+    }
+  }
+
+  causes_in
 }
 
 // Each cause that's charged for any part of `own`, longest first, and then in order of cause.
@@ -85,7 +136,7 @@ pub fn Ledger.shares(self, own: [Piece]) -> List<Share> {
   shares
 }
 
-// This visits either the pieces that `own` meets or the causes, whichever there are fewer of.
+// This visits either the pieces that `own` meets or its group's causes, whichever are fewer.
 fn Ledger.charge(self, own: Piece, edit charged: Map<Size, i128>) {
   proved require every cause, steps in charged { @causes.has(cause) and 0 < steps <= own.start }
   claim never panics
@@ -99,8 +150,9 @@ fn Ledger.charge(self, own: Piece, edit charged: Map<Size, i128>) {
 
   claim charged.values().sum() == (old charged).values().sum() + all_shared(@cover.pieces, own)
 
+  own_causes = @causes_in.get(own.group()) else return
   (first, after) = @cover.met_by(own)
-  if after - first <= @by_cause.size {
+  if after - first <= own_causes.size {
     met = @cover.pieces[first..after]
     for done, piece in met {
       invariant every cause, steps in charged {
@@ -130,17 +182,12 @@ fn Ledger.charge(self, own: Piece, edit charged: Map<Size, i128>) {
       parts_add_up(cause, @cover.pieces, @causes, own)
     }
   } else {
-    spec var done = List<Size>()
-    for cause, timeline in @by_cause {
-      invariant every each: Size {
-        done.has(each) == (@by_cause.has(each) and not _rest.has(each))
-      }
-
+    for done, cause in own_causes {
       invariant every each, steps in charged { @causes.has(each) and 0 < steps <= own.end }
       invariant every each: Size {
         (charged.get(each) else 0)
           == ((old charged).get(each) else 0)
-            + (if done.has(each) {
+            + (if own_causes[..done].has(each) {
               all_shared(charged_to(each, @cover.pieces, @causes), own)
             } else {
               0
@@ -148,16 +195,16 @@ fn Ledger.charge(self, own: Piece, edit charged: Map<Size, i128>) {
       }
 
       invariant charged.values().sum()
-        == (old charged).values().sum() + shared_by(done, @cover.pieces, @causes, own)
+        == (old charged).values().sum() + shared_by(own_causes[..done], @cover.pieces, @causes, own)
 
+      timeline = @by_cause.get(cause) else panic("each cause that's charged has a timeline")
       proof shared_is_counted(timeline.pieces, own)
-      proof one_more_cause(done, cause, @cover.pieces, @causes, own)
-      spec done = done + [cause]
+      proof one_more_cause(own_causes[..done], cause, @cover.pieces, @causes, own)
       steps = timeline.time_in(own)
       if steps > 0 { charged.get_or_insert(cause, 0) += steps }
     }
 
-    prove shared_by(done, @cover.pieces, @causes, own) == all_shared(@cover.pieces, own)
+    prove shared_by(own_causes, @cover.pieces, @causes, own) == all_shared(@cover.pieces, own)
   }
 }
 
@@ -167,6 +214,15 @@ pub spec fn charged_to(cause: Size, pieces: [Piece], causes: [Size]) -> List<Pie
 
 pub spec fn Ledger.time_charged(self, cause: Size, own: [Piece]) -> Int {
   time_where(own, at => hold(charged_to(cause, @cover.pieces, @causes), at))
+}
+
+// Each piece's cause is in the list for its group.
+spec fn lists_every_cause(causes_in: [List<Size>], pieces: [Piece], causes: [Size]) -> Bool {
+  every piece in pieces {
+    causes.get(piece.index) is some(cause)
+      and causes_in.get(piece.group()) is some(listed)
+      and listed.has(cause)
+  }
 }
 
 spec fn part_for(cause: Size, piece: Piece, causes: [Size], own: Piece) -> Int {

@@ -8,8 +8,13 @@ pub type Place = i128 where 0 <= it <= 1 << 121
 
 fn place(group: Size, position: Int) -> Place { i128(group) * (1 << 64) + (1 << 63) + position }
 
-// A part of the line, which belongs to the item at `index` in its list.
-pub data Piece { start: Place, end: Place, index: Size } where start < end
+fn group_at(at: Place) -> Int { Int(at >> 64) }
+
+// A part of one group's line, which belongs to the item at `index` in its list.
+pub data Piece { start: Place, end: Place, index: Size }
+  where start < end, group_at(start) == group_at(end)
+
+pub fn Piece.group(self) -> Int { group_at(@start) }
 
 pub fn Piece.length(self) -> i128 { @end - @start }
 

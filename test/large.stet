@@ -184,6 +184,47 @@ fn striped(size: Size) {
   verify(total_both_ways(short_shifts, outages, workers, workers) == singles, "the short shifts")
 }
 
+// The mill's outages have two causes, and each of the dock's has its own.
+fn two_sites(size: Size) {
+  (mill, dock, storm, fuse) = (0, 1, -1, -2)
+  indexes = List<Int>.filled_by(size, index => index)
+  outages = read_items(
+    indexes.map(i => Item { start: 2 * i, end: 2 * i + 1, group: mill })
+      + indexes.map(i => Item { start: 2 * i, end: 2 * i + 1, group: dock })
+  )
+  causes = indexes.map(i => if i % 2 == 0 { storm } else { fuse }) + indexes
+  at_mill = List.filled(size, Item { start: 0, end: 2 * size, group: mill })
+
+  Console.print("Two causes at the mill, and many at the dock, where nobody works:")
+  halves = [(storm, size - size / 2), (fuse, size / 2)]
+  mill_rows = indexes.map(key => split_row(key, 2 * size, halves))
+  verify(total_both_ways(read_items(at_mill), outages, indexes, causes) == mill_rows, "the mill")
+
+  // Each outage but the last is charged for the gap after it. So the storms come to `size`, whether
+  // or not the last one is a storm.
+  Console.print("The same, with a shortest gap of 2:")
+  verify(
+    total_both_ways(read_items(at_mill), outages, indexes, causes, shortest_gap(2))
+      == indexes.map(key => split_row(key, 2 * size, [(storm, size), (fuse, size - 1)])),
+    "the mill's short gaps",
+  )
+
+  Console.print("With no shortest gap, and as many workers again at the dock:")
+  at_dock = indexes.map(i => Item { start: 2 * i, end: 2 * i + 2, group: dock })
+  workers = indexes + indexes.map(i => size + i)
+  verify(
+    total_both_ways(read_items(at_mill + at_dock), outages, workers, causes)
+      == mill_rows + indexes.map(i => split_row(size + i, 2, [(i, 1)])),
+    "both sites",
+  )
+}
+
+fn split_row(key: Int, whole: Int, causes: [(Int, Int)]) -> SplitTotal<Int, Int, Int> {
+  charges = causes.map(((cause, length)) => Charge { cause, length })
+  covered = charges.sum(charge => charge.length)
+  SplitTotal { key, whole, covered, uncovered: whole - covered, causes: charges }
+}
+
 fn main() {
   size = match Env.args() {
     [] => default_size
@@ -196,4 +237,5 @@ fn main() {
   crowded(size)
   nested(size)
   striped(size)
+  two_sites(size)
 }

@@ -165,6 +165,19 @@ test "time is charged to the outage that started first, and causes come longest 
   ]
 }
 
+test "causes of equal length come in order of first appearance in any group" {
+  shifts = [event("Ann", 0, 100, "mill"), event("Ann", 0, 100, "dock")]
+  outages = [
+    event("flood", 0, 5, "yard"),
+    event("storm", 10, 20, "mill"),
+    event("flood", 30, 40, "mill"),
+    event("fuse", 50, 54, "mill"),
+    event("fuse", 10, 16, "dock"),
+  ]
+  expect by_site(shifts).totals_by_cause(by_site(outages), names(shifts), names(outages))
+    == [charged(row("Ann", 200, 30, 170), [("flood", 10), ("storm", 10), ("fuse", 10)])]
+}
+
 test "a row with nothing covered has no causes" {
   storm = [event("storm", 0, 10)]
   expect split([event("Di", 5, 5)], storm) == [charged(row("Di", 0, 0, 0), [])]
