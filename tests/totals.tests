@@ -64,6 +64,11 @@ test "a minimum keeps the rows that have that much covered in all" {
   expect totals([], [], -1) fails NegativeMinimum {}
 }
 
+test "a negative minimum of covered time isn't called a shared length" {
+  expect totals([], [], -1) fails NegativeMinimum(problem)
+    and "{problem}" == "the minimum length is negative"
+}
+
 test "an instant has a row of zeros, and either list can be empty" {
   storm = [event("storm", 0, 10)]
   expect totals([event("Di", 5, 5)], storm) == [row("Di", 0, 0, 0)]
