@@ -46,7 +46,7 @@ BackwardSpan is Shown {
 pub data NegativeMinimum {}
 
 NegativeMinimum is Shown {
-  fn text(self) -> Text { "the minimum shared length is negative" }
+  fn text(self) -> Text { "the minimum length is negative" }
 }
 
 // `shortest_gap` was given a length below zero.
