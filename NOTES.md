@@ -1,10 +1,7 @@
 # Notes
 
 ## Open questions about the spec
-- **Which cause is a short gap charged to?** The ticket counts it as covered in totals of either
-  kind, and rule 11 has the causes add up to the covered time, but no outage covers a gap. Today all
-  of it goes to the cause that's charged for the time directly before it, as if that outage hadn't
-  ended yet. It could instead go to the outage that follows, or be listed apart from the causes.
+None.
 
 ## Rules that must always hold
 1. I get exactly the pairs that checking every combination would find, each listed once.

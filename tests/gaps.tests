@@ -119,6 +119,8 @@ test "a short gap is charged to the cause before it, even if that ended before t
   expect split(item(0, 480), trips, ["storm", "fuse", "flood"], 16)
     == "(480, 70, 410) storm 28, fuse 27, flood 15"
   expect split(item(122, 126), trips, ["storm", "fuse", "flood"], 16) == "(4, 4, 0) storm 4"
+  expect split(item(105, 480), [item(100, 101), item(115, 200)], ["storm", "fuse"], 15)
+    == "(375, 95, 280) fuse 85, storm 10"
 }
 
 test "of the outages that end where a gap starts, it's charged to the one that started first" {
