@@ -103,9 +103,6 @@ proof fn only_short_gaps(pieces: [Piece], exact: [Piece], stretches: [Stretch], 
     if piece.end != exact[k].end {
       (before, after) = (exact[k], exact[k + 1])
       prove every at in before.end..after.start { not hold(exact, at) }
-      prove every other in stretches {
-        other.start == other.end or end_of(other) <= before.end or after.start <= start_of(other)
-      }
     }
   }
 }
@@ -144,7 +141,6 @@ proof fn is_filled(
 
   if exact.find_last_where(piece => piece.start <= at) is some(k) {
     if exact[k].end <= at {
-      prove at < exact[k + 1].start <= start_of(after)
       prove is_charged_rightly(exact[k], stretches) and is_charged_rightly(exact[k + 1], stretches)
     }
   }

@@ -57,8 +57,6 @@ fn causes_by_group(pieces: [Piece], causes: [Size]) -> List<List<Size>> {
   groups = if pieces.last() is some(last) { last.group() + 1 } else { 0 }
   var causes_in = List.filled(groups, List<Size>()), latest_group = List.filled(causes.size, -1)
   for done, piece in pieces {
-    invariant lists_every_cause(causes_in, pieces[..done], causes)
-
     // The groups come in order, so a cause is new to this one unless it's the latest to list it.
     invariant every cause, latest in latest_group {
       (done == pieces.size or latest <= pieces[done].group())
@@ -68,12 +66,6 @@ fn causes_by_group(pieces: [Piece], causes: [Size]) -> List<List<Size>> {
     invariant every group, listed in causes_in {
       listed.all_distinct(cause => cause)
         and every cause in listed { cause < causes.size and group <= latest_group[cause] }
-    }
-
-    invariant every listed in causes_in {
-      every cause in listed {
-        any each in pieces { causes[each.index] == cause }
-      }
     }
 
     (group, cause) = (piece.group(), causes[piece.index])

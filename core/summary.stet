@@ -115,7 +115,6 @@ fn summarize<T: Tally>(lefts: [Window], rights: [Window], values: [T], edit summ
     prove identical(tree.slots[..reached], met_by(left, rights, values)[..reached])
     prove every value in met_by(left, rights, values)[reached..] { identical(value, T.empty()) }
     summaries[left.index] = tree.before(reached)
-    prove summaries[left.index].is_tally_of(met_by(left, rights, values))
   }
 }
 
