@@ -15,9 +15,9 @@ None.
    counts and largest overlaps don't build or visit the pairs, and nor do plain totals. The one
    exception is a split by cause, when a group has many causes and its left items meet many right
    items.
-8. Every call ends. None panics, except for a single span's length that doesn't fit its type, a total
-   that doesn't fit a length type of my own which doesn't say how much it holds, or a point of my own
-   type that doesn't come back from its position, or whose step isn't at position 1.
+8. Every call ends. None panics, except for a single span's length that doesn't fit its type, a
+   total that doesn't fit a length type of my own which doesn't say how much it holds, or a point of
+   my own type that doesn't come back from its position, or whose step isn't at position 1.
 9. No point, minimum or shortest gap of mine is ever rounded or moved.
 10. Within a group, no time is counted twice or missed: a row's lengths agree with its items' pieces,
     and covered plus uncovered is exactly the whole.

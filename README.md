@@ -245,14 +245,15 @@ Where the proofs stop:
   your own types and functions, put `claim never panics` on the function that makes it. The stricter
   line `must not panic` rejects these calls.
 
-`stet add` reports 6 calls of `panic` and 35 unproved guards, since it counts them without the
+`stet add` reports 8 calls of `panic` and 38 unproved guards, since it counts them without the
 package's full proofs. Those guards are still checked at run time. With the built-in types, the
 proofs above show that none of them can fail, and that only `length()` can reach a `panic`.
 
 These are only tested:
 - The speed. tests/speed.tests counts each call's steps on lists of 32,768 items, in several shapes
   and under every rule, with and without a shortest gap, and fails at a few times what they take
-  today. That's also what checks that counts, largest overlaps and totals don't build the pairs.
+  today. That's also what checks that counts, largest overlaps and totals don't build the pairs,
+  and that other groups' causes don't slow a split.
 - A `Point` of a caller's own. Like the built-in ones, it's run through each join, `coverage` and
   the totals, and compared with a version that checks every combination.
 - That `TotalTooLong` names the first row that doesn't fit, if there are several.
