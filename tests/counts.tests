@@ -1,4 +1,4 @@
-import spanjoin { NegativeMinimum }
+import spanjoin { NegativeMinimum, spans }
 import ./model {
   Item, Sketch, every_rule, item, items_of, long_lists, plain_counts, read_items, small_spans,
 }
@@ -10,6 +10,12 @@ test "each item gets a count, even if it has no matches" {
   expect shifts.counts(outages, touching: true) == [2, 1, 1, 0]
   expect outages.counts(shifts) == [1, 2, 0]
   expect shifts.counts(outages, :shares_at_least(-1)) fails NegativeMinimum {}
+}
+
+test "a list that's joined to itself counts its twins, and its touches if asked" {
+  all = spans([(0, 10), (0, 10), (2, 5), (10, 10)], each => each.0, each => each.1)
+  expect all.counts(all, :contains) == [3, 3, 1, 0]
+  expect all.counts(all, :contains, touching: true) == [4, 4, 1, 1]
 }
 
 fn agrees_with_model(lefts: [Item], rights: [Item]) {

@@ -1,8 +1,8 @@
 // Short gaps between outages, which count as covered if the caller gives a shortest gap.
 
 import spanjoin {
-  Coverage, NegativeGap, NegativeMinimum, Span, Spans, TotalTooLong, WrongCauseCount, WrongKeyCount,
-  shortest_gap, spans,
+  Coverage, NegativeGap, NegativeMinimum, Span, Spans, SplitTotal, TotalTooLong, WrongCauseCount,
+  WrongKeyCount, shortest_gap, spans,
 }
 import time { Date }
 import ./model { Item, item, read_items }
@@ -127,6 +127,48 @@ test "of the outages that end where a gap starts, it's charged to the one that s
   outages = [item(15, 20), item(10, 20), item(10, 20), item(5, 12), item(25, 26)]
   expect split(item(0, 30), outages, ["fuse", "storm", "flood", "surge", "repairs"], 6)
     == "(30, 21, 9) storm 13, surge 7, repairs 1"
+}
+
+// Every row's key and lengths, and each cause's part of its covered time.
+fn described(rows: [SplitTotal<Text?, Text?, Int>]) -> List<Text> {
+  rows.map(row => {
+    charges = row.causes.map(charge => "{charge.cause else "none"} {charge.length}")
+    "{row.key else "none"} ({row.whole}, {row.covered}, {row.uncovered}) {charges.join(", ")}"
+  })
+}
+
+test "a short gap is charged to a cause of none like any other" {
+  shifts = spans([(0, 10), (5, 20), (8, 14)], shift => shift.0, shift => shift.1)
+  outages = spans([(2, 4), (6, 9), (12, 13)], outage => outage.0, outage => outage.1)
+  keys: List<Text?> = [none, "Ann", none]
+  causes: List<Text?> = [none, "storm", none]
+  expect described(shifts.totals_by_cause(outages, keys, causes, gap: shortest_gap(3)))
+    == ["none (14, 8, 6) none 5, storm 3", "Ann (15, 5, 10) storm 3, none 2"]
+}
+
+fn in_2028(month: Int, day_of_month: Int) -> Date { Date { year: 2028, month, day: day_of_month } }
+
+test "a gap between dates includes a leap day" {
+  stays = spans([0], _ => in_2028(2, 25), _ => in_2028(3, 5))
+  closed = [(in_2028(2, 26), in_2028(2, 28)), (in_2028(3, 1), in_2028(3, 3))]
+  closures = spans(closed, closure => closure.0, closure => closure.1)
+  keys: List<Text?> = ["Ann"]
+  causes: List<Text?> = ["flood", "repairs"]
+  (days, row) =
+    each((2, "Ann (9, 4, 5) flood 2, repairs 2"), (3, "Ann (9, 6, 3) flood 4, repairs 2"))
+  expect described(stays.totals_by_cause(closures, keys, causes, gap: shortest_gap(days))) == [row]
+}
+
+test "a short gap can bring a row that doesn't fit up to the minimum" {
+  shifts = spans([(0, greatest), (-1, 0)], shift => shift.0, shift => shift.1)
+  outages = spans([(0, 1), (3, 4)], outage => outage.0, outage => outage.1)
+  (keys, causes) = (["Ann", "Ann"], ["storm", "fuse"])
+  expect shifts.totals(outages, keys, 3, shortest_gap(2)) == []
+  expect shifts.totals_by_cause(outages, keys, causes, 3, shortest_gap(2)) == []
+  expect shifts.totals(outages, keys, 3, shortest_gap(3)) fails TotalTooLong { index: 0 }
+  expect shifts.totals_by_cause(outages, keys, causes, 3, shortest_gap(3)) fails TotalTooLong {
+    index: 0,
+  }
 }
 
 test "a negative shortest gap is refused, even if both lists are empty" {

@@ -1,4 +1,4 @@
-import spanjoin { NegativeMinimum, Pair, Rule, Span }
+import spanjoin { NegativeMinimum, Pair, Rule, Span, spans }
 import ./model {
   Item, Sketch, every_rule, item, items_of, long_lists, plain_largest, read_items, small_spans,
 }
@@ -28,6 +28,13 @@ test "only a match can win" {
   expect winner([item(0, 19), item(12, 13)], :shares_at_least(10)) is none
   expect winner([item(20, 30), item(15, 15)]) == 1
   expect winner([item(20, 30), item(15, 15)], touching: true) == 0
+}
+
+test "in a list that's joined to itself, an earlier twin wins, and a touch if nothing else can" {
+  all = spans([(0, 10), (0, 10), (2, 5), (10, 10)], each => each.0, each => each.1)
+  expect all.largest_overlaps(all, :contains).map(pair => pair?.right) == [0, 0, 2, none]
+  expect all.largest_overlaps(all, :contains, touching: true).map(pair => pair?.right)
+    == [0, 0, 2, 3]
 }
 
 fn agrees_with_model(lefts: [Item], rights: [Item]) {

@@ -183,6 +183,14 @@ test "causes of equal length come in order of first appearance in any group" {
     == [charged(row("Ann", 200, 30, 170), [("flood", 10), ("storm", 10), ("fuse", 10)])]
 }
 
+test "swapping the lists tells who bore each cause" {
+  outages = [event("storm", 4, 8), event("fuse", 10, 16), event("storm", 20, 24)]
+  expect split(outages, [event("Ann", 6, 14), event("Bo", 12, 22)]) == [
+    charged(row("storm", 8, 4, 4), [("Ann", 2), ("Bo", 2)]),
+    charged(row("fuse", 6, 6, 0), [("Ann", 4), ("Bo", 2)]),
+  ]
+}
+
 test "a row with nothing covered has no causes" {
   storm = [event("storm", 0, 10)]
   expect split([event("Di", 5, 5)], storm) == [charged(row("Di", 0, 0, 0), [])]
