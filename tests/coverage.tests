@@ -1,7 +1,6 @@
 import spanjoin { Coverage, Span, shortest_gap, spans }
+import ./helpers { span }
 import ./model { Item, Sketch, item, items_of, long_lists, plain_coverage, read_items, small_spans }
-
-fn span(start: Int, end: Int) -> Span<Int> { Span { start, end } }
 
 // How the span from 10 to 20 is cut.
 fn cut_by(rights: [Item]) -> Coverage<Int> {

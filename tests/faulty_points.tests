@@ -1,20 +1,9 @@
 // A caller's own type of point may break Point's rule that `at` undoes `position`. The package
 // works on positions, so it has to stop there, or it would answer about other points.
 
-import sim
 import spanjoin { Point, Rule, Span, Spans, Total, TotalTooLong, shortest_gap, spans }
-import tasks
+import ./helpers { panics }
 import ./model { Item, Sketch, items_of }
-
-pub fn panics<R: Copy + Owned, E: Copy>(work: concurrent fn() -> R fails E) -> Bool {
-  sim.allow_panics(1)
-  _ = tasks.isolated(work) catch tasks.StopReport(report) {
-    expect report.reason == :panic
-    return true
-  }
-
-  false
-}
 
 // Its position leaves out the minutes.
 data Time { hour: Int, minute: Int }

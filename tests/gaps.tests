@@ -5,12 +5,8 @@ import spanjoin {
   WrongKeyCount, shortest_gap, spans,
 }
 import time { Date }
+import ./helpers { greatest, least, march, span }
 import ./model { Item, item, read_items }
-
-const least = Int.min_value()
-const greatest = Int.max_value()
-
-fn span(start: Int, end: Int) -> Span<Int> { Span { start, end } }
 
 fn pieces(shifts: [Item], outages: [Item], shortest: Int) -> List<Coverage<Int>> {
   read_items(shifts).coverage(read_items(outages), shortest_gap(shortest))
@@ -91,8 +87,6 @@ test "there's no gap from the end of one group's range to the start of another's
   outages = [item(greatest - 9, greatest - 5), item(least + 5, least + 9, group: 1)]
   expect totals(shifts, outages, each(20, greatest)) == [(9, 4, 5), (9, 4, 5)]
 }
-
-fn march(day_of_month: Int) -> Date { Date { year: 2027, month: 3, day: day_of_month } }
 
 test "a gap between dates is in days" {
   stays = spans([(1, 15)], stay => march(stay.0), stay => march(stay.1))

@@ -1,5 +1,5 @@
 import spanjoin { NegativeMinimum, Pair, Span, grouped_spans, spans }
-import time { Date }
+import ./helpers { march }
 import ./model {
   Item, Sketch, every_rule, item, items_of, long_lists, plain_pairs, read_items, small_spans,
 }
@@ -46,8 +46,6 @@ test "moments are joined to the microsecond" {
   expect shifts.pairs(outages, :shares_at_least(30m))
     == [Pair { left: 0, right: 1, shared: Span { start: noon, end: noon + 30m } }]
 }
-
-fn march(day: Int) -> Date { Date.of(2027, 3, day) else panic("there's no such day") }
 
 test "dates are joined by the day" {
   stays = spans([(1, 8), (6, 7)], stay => march(stay.0), stay => march(stay.1))

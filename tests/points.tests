@@ -3,6 +3,7 @@
 
 import spanjoin { Coverage, Pair, Point, Rule, Span, grouped_spans, shortest_gap, spans }
 import time { Date }
+import ./helpers { microseconds }
 import ./model { Item, Sketch, items_of, plain_counts, plain_coverage, plain_largest, plain_pairs }
 
 fn span_of<P: Point>(span: Span<Int>, point: fn(Int) -> P) -> Span<P> {
@@ -58,8 +59,6 @@ pub fn agrees_with_model<P: Point>(
 }
 
 fn site_of(item: Item) -> Text { "site {item.group}" }
-
-pub fn microseconds(count: Int) -> Duration { count * 1us }
 
 test "moments agree with the model" (lefts: List<Sketch>, rights: List<Sketch>) {
   (earliest, latest) = (-(1 << 59), 1 << 59)

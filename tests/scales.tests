@@ -3,9 +3,9 @@
 // points' values, and not from their positions.
 
 import spanjoin { Point, Rule, Span, grouped_spans, shortest_gap, spans }
-import ./faulty_points { panics }
+import ./helpers { microseconds, panics }
 import ./model { Labeled }
-import ./points { microseconds }
+import ./points
 import ./totals_model { inputs_of }
 
 // Which value is at position 0, and how much the value grows with each step.

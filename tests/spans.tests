@@ -1,7 +1,6 @@
-import sim
-import spanjoin { BackwardSpan, Point, Span, grouped_spans, spans }
-import tasks
+import spanjoin { BackwardSpan, Span, grouped_spans, spans }
 import time { Date }
+import ./helpers { greatest, least, panics, span }
 
 test "the first item that ends before it starts is refused" {
   items = [(1, 2), (3, 3), (5, 4), (9, 0)]
@@ -30,25 +29,15 @@ test "the longest span of moments has an exact length" {
   expect always.pairs(always).map(pair => pair.shared.length().micros()) == [1 << 60]
 }
 
-// Returns none if `length()` panics.
-fn try_length<P: Point>(start: P, end: P) -> P.Length? {
-  tasks.isolated(() => Span { start, end }.length()) catch tasks.StopReport(report) {
-    expect report.reason == :panic
-    return none
-  }
-}
-
 test "a length that's too great for an Int panics, and one that just fits doesn't" {
-  sim.allow_panics(2)
-  expect try_length(0, Int.max_value()) == Int.max_value()
-  expect try_length(-1, Int.max_value()) is none
-  expect try_length(Int.min_value(), Int.max_value()) is none
+  expect span(0, greatest).length() == greatest
+  expect panics(() => span(-1, greatest).length())
+  expect panics(() => span(least, greatest).length())
 }
 
 test "a length that's too great for a Duration panics, and one that just fits doesn't" {
-  sim.allow_panics(2)
   longest = Duration.checked_from_micros(1 << 60) else panic("it's in range")
-  expect try_length(0s, longest) == longest
-  expect try_length(-1us, longest) is none
-  expect try_length(-longest, longest) is none
+  expect Span { start: 0s, end: longest }.length() == longest
+  expect panics(() => Span { start: -1us, end: longest }.length())
+  expect panics(() => Span { start: -longest, end: longest }.length())
 }

@@ -3,7 +3,7 @@
 
 import runtime
 import spanjoin { NegativeGap, Point, Span, Spans, Total, shortest_gap, spans }
-import ./faulty_points { panics }
+import ./helpers { panics }
 
 fn read_spans<P: Point>(ends: [(Int, Int)], point: readonly fn(Int) -> P) -> Spans<P> {
   spans(ends, each => point(each.0), each => point(each.1))

@@ -3,9 +3,7 @@ import spanjoin {
   grouped_spans, spans,
 }
 import time { Date }
-
-const least = Int.min_value()
-const greatest = Int.max_value()
+import ./helpers { greatest, least, march }
 
 // A shift with its worker's name, or an outage with its cause's.
 data Event { name: Text, start: Int, end: Int, site: Text }
@@ -107,8 +105,6 @@ test "there has to be one key for each left item" {
   expect "{WrongKeyCount { keys: 3, items: 4 }}"
     == "the number of keys is 3, but the number of left items is 4"
 }
-
-fn march(day: Int) -> Date { Date { year: 2027, month: 3, day } }
 
 test "the totals of dates are in days" {
   stays = spans([(1, 8), (5, 10)], stay => march(stay.0), stay => march(stay.1))

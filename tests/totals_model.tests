@@ -3,8 +3,9 @@
 import random
 import spanjoin { Charge, Point, SplitTotal, Total, TotalTooLong, grouped_spans, shortest_gap }
 import time { Date }
+import ./helpers { microseconds }
 import ./model { Item, Labeled, items_of, long_lists, plain_rows, small_spans }
-import ./points { days_after_1970, microseconds }
+import ./points { days_after_1970 }
 
 pub data Inputs { lefts: List<Item>, rights: List<Item>, keys: List<Int>, causes: List<Int> }
 
