@@ -1,7 +1,6 @@
 import spanjoin { NegativeMinimum, spans }
-import ./model {
-  Item, Sketch, every_rule, item, items_of, long_lists, plain_counts, read_items, small_spans,
-}
+import ./inputs { Item, Sketch, item, items_of, long_lists, read_items, small_spans }
+import ./model { every_rule, plain_counts }
 
 test "each item gets a count, even if it has no matches" {
   shifts = read_items([item(14, 22), item(6, 14), item(23, 24), item(6, 14, group: 1)])

@@ -1,6 +1,7 @@
 import spanjoin { Coverage, Span, shortest_gap, spans }
 import ./helpers { span }
-import ./model { Item, Sketch, item, items_of, long_lists, plain_coverage, read_items, small_spans }
+import ./inputs { Item, Sketch, item, items_of, long_lists, read_items, small_spans }
+import ./model { plain_coverage }
 
 // How the span from 10 to 20 is cut.
 fn cut_by(rights: [Item]) -> Coverage<Int> {

@@ -3,7 +3,7 @@
 
 import spanjoin { Point, Rule, Span, Spans, Total, TotalTooLong, shortest_gap, spans }
 import ./helpers { panics }
-import ./model { Item, Sketch, items_of }
+import ./inputs { Item, Sketch, items_of }
 
 // Its position leaves out the minutes.
 data Time { hour: Int, minute: Int }

@@ -6,7 +6,7 @@ import spanjoin {
 }
 import time { Date }
 import ./helpers { greatest, least, march, span }
-import ./model { Item, item, read_items }
+import ./inputs { Item, item, read_items }
 
 fn pieces(shifts: [Item], outages: [Item], shortest: Int) -> List<Coverage<Int>> {
   read_items(shifts).coverage(read_items(outages), shortest_gap(shortest))

@@ -1,7 +1,6 @@
 import spanjoin { NegativeMinimum, Pair, Rule, Span, spans }
-import ./model {
-  Item, Sketch, every_rule, item, items_of, long_lists, plain_largest, read_items, small_spans,
-}
+import ./inputs { Item, Sketch, item, items_of, long_lists, read_items, small_spans }
+import ./model { every_rule, plain_largest }
 
 test "each item gets the pair that shares the most, or none" {
   shifts = read_items([item(6, 14), item(30, 40)])

@@ -2,7 +2,7 @@
 // both, so its words have to suit every call that can fail with it.
 
 import spanjoin { Rule }
-import ./model { Sketch, items_of, read_items }
+import ./inputs { Sketch, items_of, read_items }
 
 type Negative = Int where it < 0
 

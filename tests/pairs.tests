@@ -1,8 +1,7 @@
 import spanjoin { NegativeMinimum, Pair, Span, grouped_spans, spans }
 import ./helpers { march }
-import ./model {
-  Item, Sketch, every_rule, item, items_of, long_lists, plain_pairs, read_items, small_spans,
-}
+import ./inputs { Item, Sketch, item, items_of, long_lists, read_items, small_spans }
+import ./model { every_rule, plain_pairs }
 
 fn pair(left: Size, right: Size, start: Int, end: Int) -> Pair<Int> {
   Pair { left, right, shared: Span { start, end } }

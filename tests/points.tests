@@ -4,7 +4,8 @@
 import spanjoin { Coverage, Pair, Point, Rule, Span, grouped_spans, shortest_gap, spans }
 import time { Date }
 import ./helpers { microseconds }
-import ./model { Item, Sketch, items_of, plain_counts, plain_coverage, plain_largest, plain_pairs }
+import ./inputs { Item, Sketch, items_of }
+import ./model { plain_counts, plain_coverage, plain_largest, plain_pairs }
 
 fn span_of<P: Point>(span: Span<Int>, point: fn(Int) -> P) -> Span<P> {
   Span { start: point(span.start), end: point(span.end) }

@@ -4,9 +4,9 @@
 
 import spanjoin { Point, Rule, Span, grouped_spans, shortest_gap, spans }
 import ./helpers { microseconds, panics }
-import ./model { Labeled }
+import ./inputs { Labeled, inputs_of }
 import ./points
-import ./totals_model { inputs_of }
+import ./totals_model
 
 // Which value is at position 0, and how much the value grows with each step.
 trait Scale {

@@ -4,7 +4,7 @@
 import random
 import spanjoin { Rule, Spans, shortest_gap }
 import tasks
-import ./model { Item, item, read_items }
+import ./inputs { Item, item, read_items }
 
 const log_size = 15
 const size = 1 << log_size

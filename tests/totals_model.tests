@@ -4,24 +4,9 @@ import random
 import spanjoin { Charge, Point, SplitTotal, Total, TotalTooLong, grouped_spans, shortest_gap }
 import time { Date }
 import ./helpers { microseconds }
-import ./model { Item, Labeled, items_of, long_lists, plain_rows, small_spans }
+import ./inputs { Inputs, Item, Labeled, inputs_of, long_lists, small_spans }
+import ./model { plain_rows }
 import ./points { days_after_1970 }
-
-pub data Inputs { lefts: List<Item>, rights: List<Item>, keys: List<Int>, causes: List<Int> }
-
-pub fn inputs_of(
-  lefts: [Labeled],
-  rights: [Labeled],
-  least: Int = Int.min_value(),
-  greatest: Int = Int.max_value(),
-) -> Inputs {
-  Inputs {
-    lefts: items_of(lefts.map(each => each.sketch), least, greatest),
-    rights: items_of(rights.map(each => each.sketch), least, greatest),
-    keys: lefts.map(each => Int(each.label)),
-    causes: rights.map(each => Int(each.label)),
-  }
-}
 
 // `longest` is the greatest length that the type can hold.
 pub fn agrees_with_model<P: Point>(
