@@ -1,6 +1,5 @@
 import spanjoin { NegativeMinimum, spans }
-import ./inputs { Item, Sketch, item, items_of, long_lists, read_items, small_spans }
-import ./model { every_rule, plain_counts }
+import ./inputs { item, read_items }
 
 test "each item gets a count, even if it has no matches" {
   shifts = read_items([item(14, 22), item(6, 14), item(23, 24), item(6, 14, group: 1)])
@@ -15,24 +14,4 @@ test "a list that's joined to itself counts its twins, and its touches if asked"
   all = spans([(0, 10), (0, 10), (2, 5), (10, 10)], each => each.0, each => each.1)
   expect all.counts(all, :contains) == [3, 3, 1, 0]
   expect all.counts(all, :contains, touching: true) == [4, 4, 1, 1]
-}
-
-fn agrees_with_model(lefts: [Item], rights: [Item]) {
-  for rule in every_rule {
-    for touching in [false, true] {
-      expect read_items(lefts).counts(read_items(rights), rule, touching)
-        == plain_counts(lefts, rights, rule, touching)
-    }
-  }
-}
-
-test "every small span has the model's count" { agrees_with_model(small_spans(), small_spans()) }
-
-test "short lists have the model's counts" (lefts: List<Sketch>, rights: List<Sketch>) {
-  agrees_with_model(items_of(lefts), items_of(rights))
-}
-
-test "long lists have the model's counts" {
-  (lefts, rights) = long_lists(u64(each(0..10)))
-  agrees_with_model(lefts, rights)
 }

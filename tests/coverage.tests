@@ -1,7 +1,6 @@
-import spanjoin { Coverage, Span, shortest_gap, spans }
+import spanjoin { Coverage, Span, spans }
 import ./helpers { span }
-import ./inputs { Item, Sketch, item, items_of, long_lists, read_items, small_spans }
-import ./model { plain_coverage }
+import ./inputs { Item, item, read_items }
 
 // How the span from 10 to 20 is cut.
 fn cut_by(rights: [Item]) -> Coverage<Int> {
@@ -32,43 +31,4 @@ test "pieces are in the caller's own type" {
   shifts = spans([noon], start => start, start => start + 8h)
   outages = spans([noon - 1h], start => start, start => start + 3h)
   expect shifts.coverage(outages)[0].uncovered == [Span { start: noon + 2h, end: noon + 8h }]
-}
-
-fn agrees_with_model(lefts: [Item], rights: [Item]) {
-  (left, right) = (read_items(lefts), read_items(rights))
-  expect left.coverage(right) == left.coverage(right, shortest_gap(0))
-  for shortest in [0, 1, 2, 3, 7, Int.max_value()] {
-    found = left.coverage(right, shortest_gap(shortest))
-    expect found == lefts.map(each => plain_coverage(each, rights, shortest))
-    rebuilds_spans(found, lefts)
-  }
-}
-
-// Laid end to end, the pieces give back the span.
-fn rebuilds_spans(found: [Coverage<Int>], lefts: [Item]) {
-  for index, left in lefts {
-    var reached = left.start
-    for piece in (found[index].covered + found[index].uncovered).sorted_by(each => each.start) {
-      expect piece.start == reached and piece.end > reached
-      reached = piece.end
-    }
-
-    expect reached == left.end
-  }
-}
-
-test "any two small spans cover as the model says" {
-  all = small_spans()
-  for first in all {
-    for second in all { agrees_with_model(all, [first, second]) }
-  }
-}
-
-test "short lists cover as the model says" (lefts: List<Sketch>, rights: List<Sketch>) {
-  agrees_with_model(items_of(lefts), items_of(rights))
-}
-
-test "long lists cover as the model says" {
-  (lefts, rights) = long_lists(u64(each(0..10)))
-  agrees_with_model(lefts, rights)
 }

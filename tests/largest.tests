@@ -1,6 +1,5 @@
 import spanjoin { NegativeMinimum, Pair, Rule, Span, spans }
-import ./inputs { Item, Sketch, item, items_of, long_lists, read_items, small_spans }
-import ./model { every_rule, plain_largest }
+import ./inputs { Item, item, read_items }
 
 test "each item gets the pair that shares the most, or none" {
   shifts = read_items([item(6, 14), item(30, 40)])
@@ -34,29 +33,4 @@ test "in a list that's joined to itself, an earlier twin wins, and a touch if no
   expect all.largest_overlaps(all, :contains).map(pair => pair?.right) == [0, 0, 2, none]
   expect all.largest_overlaps(all, :contains, touching: true).map(pair => pair?.right)
     == [0, 0, 2, 3]
-}
-
-fn agrees_with_model(lefts: [Item], rights: [Item]) {
-  for rule in every_rule {
-    for touching in [false, true] {
-      expect read_items(lefts).largest_overlaps(read_items(rights), rule, touching)
-        == plain_largest(lefts, rights, rule, touching)
-    }
-  }
-}
-
-test "any two small spans have the model's winner" {
-  all = small_spans()
-  for first in all {
-    for second in all { agrees_with_model(all, [first, second]) }
-  }
-}
-
-test "short lists have the model's winners" (lefts: List<Sketch>, rights: List<Sketch>) {
-  agrees_with_model(items_of(lefts), items_of(rights))
-}
-
-test "long lists have the model's winners" {
-  (lefts, rights) = long_lists(u64(each(0..10)))
-  agrees_with_model(lefts, rights)
 }

@@ -167,14 +167,3 @@ fn including(items: [Item], group: Int, position: Int) -> List<Int> {
 }
 
 fn exact_length(span: Span<Int>) -> i128 { i128(span.end) - i128(span.start) }
-
-pub const every_rule: List<Rule<Int>> = [
-  :overlaps,
-  :contains,
-  :within,
-  :shares_at_least(0),
-  :shares_at_least(1),
-  :shares_at_least(2),
-  :shares_at_least(7),
-  :shares_at_least(Int.max_value()),
-]

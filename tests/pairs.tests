@@ -1,7 +1,6 @@
 import spanjoin { NegativeMinimum, Pair, Span, grouped_spans, spans }
 import ./helpers { march }
-import ./inputs { Item, Sketch, item, items_of, long_lists, read_items, small_spans }
-import ./model { every_rule, plain_pairs }
+import ./inputs { item, read_items }
 
 fn pair(left: Size, right: Size, start: Int, end: Int) -> Pair<Int> {
   Pair { left, right, shared: Span { start, end } }
@@ -51,24 +50,4 @@ test "dates are joined by the day" {
   works = spans([(5, 20)], work => march(work.0), work => march(work.1))
   expect stays.pairs(works, :shares_at_least(3))
     == [Pair { left: 0, right: 0, shared: Span { start: march(5), end: march(8) } }]
-}
-
-fn agrees_with_model(lefts: [Item], rights: [Item]) {
-  for rule in every_rule {
-    for touching in [false, true] {
-      expect read_items(lefts).pairs(read_items(rights), rule, touching)
-        == plain_pairs(lefts, rights, rule, touching)
-    }
-  }
-}
-
-test "every small span pairs as the model says" { agrees_with_model(small_spans(), small_spans()) }
-
-test "short lists pair as the model says" (lefts: List<Sketch>, rights: List<Sketch>) {
-  agrees_with_model(items_of(lefts), items_of(rights))
-}
-
-test "long lists pair as the model says" {
-  (lefts, rights) = long_lists(u64(each(0..10)))
-  agrees_with_model(lefts, rights)
 }

@@ -3,10 +3,9 @@
 // points' values, and not from their positions.
 
 import spanjoin { Point, Rule, Span, grouped_spans, shortest_gap, spans }
+import ./compare { every_call_agrees }
 import ./helpers { microseconds, panics }
 import ./inputs { Labeled, inputs_of }
-import ./points
-import ./totals_model
 
 // Which value is at position 0, and how much the value grows with each step.
 trait Scale {
@@ -112,14 +111,7 @@ fn is_right_or_refused<S: Scale, P: Point>(
     expect all[index].length() == length(value_on<S>(item.end) - value_on<S>(item.start))
   }
 
-  points.agrees_with_model<P>(
-    inputs.lefts,
-    inputs.rights,
-    4 * reach,
-    steps => point(value_on<S>(steps)),
-    steps => length(steps * S.unit),
-  )
-  totals_model.agrees_with_model<P>(
+  every_call_agrees<P>(
     inputs,
     4 * reach,
     steps => point(value_on<S>(steps)),
