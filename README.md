@@ -257,6 +257,6 @@ These are only tested:
 - A `Point` of a caller's own. Like the built-in ones, it's run through each join, `coverage` and
   the totals, and compared with a version that checks every combination.
 - That `TotalTooLong` names the first row that doesn't fit, if there are several.
-- That a faulty `Point` is refused wherever it's passed, and a sound one isn't. tests/scales.tests
+- That a faulty `Point` is refused wherever it's passed, and a sound one isn't. tests/own_points/
   tries several origins, units and types of length.
 - That a `Point` with no `step` doesn't build, and that this page's samples print what they say.

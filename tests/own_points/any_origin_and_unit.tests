@@ -3,83 +3,12 @@
 // points' values, and not from their positions.
 
 import spanjoin { Point, Rule, Span, grouped_spans, shortest_gap, spans }
-import ./compare { every_call_agrees }
-import ./helpers { microseconds, panics }
-import ./inputs { Labeled, inputs_of }
-
-// Which value is at position 0, and how much the value grows with each step.
-trait Scale {
-  const origin: Int
-  const unit: Int
-}
-
-data Ones {}
-data Sixties {}
-data From1970 {}
-data FromBelowZero {}
-data SixtiesFromBelowZero {}
-
-Ones is Scale {
-  origin = 0
-  unit = 1
-}
-
-Sixties is Scale {
-  origin = 0
-  unit = 60
-}
-
-From1970 is Scale {
-  origin = 1970
-  unit = 1
-}
-
-FromBelowZero is Scale {
-  origin = -500
-  unit = 1
-}
-
-// A value of 60 isn't on this scale, but its position rounds to 1.
-SixtiesFromBelowZero is Scale {
-  origin = -30
-  unit = 60
-}
-
-fn position_on<S: Scale>(value: Int) -> Int { (value - S.origin) / S.unit }
-fn value_on<S: Scale>(position: Int) -> Int { S.origin + position * S.unit }
-
-data Own<S: Scale> { value: Int }
-
-Own is Ordered
-
-Own<S: Scale> is Point {
-  Length = Own<S>
-  step = Own { value: S.unit }
-  fn position(self) -> Int { position_on<S>(@value) }
-  fn at(position: Int) -> Own<S> { Own { value: value_on<S>(position) } }
-}
-
-data Counted<S: Scale> { value: Int }
-
-Counted is Ordered
-
-Counted<S: Scale> is Point {
-  Length = Int
-  step = S.unit
-  fn position(self) -> Int { position_on<S>(@value) }
-  fn at(position: Int) -> Counted<S> { Counted { value: value_on<S>(position) } }
-}
-
-// Its value is in microseconds.
-data Timed<S: Scale> { value: Int }
-
-Timed is Ordered
-
-Timed<S: Scale> is Point {
-  Length = Duration
-  step = microseconds(S.unit)
-  fn position(self) -> Int { position_on<S>(@value) }
-  fn at(position: Int) -> Timed<S> { Timed { value: value_on<S>(position) } }
+import ../compare { every_call_agrees }
+import ../helpers { greatest, microseconds, panics }
+import ../inputs { Labeled, inputs_of }
+import ./types {
+  Counted, From1970, FromBelowZero, Ones, Own, Scale, Sixties, SixtiesFromBelowZero, Timed,
+  value_on,
 }
 
 // How many steps the points go from the origin. With two groups, no total is over four times this.
@@ -125,8 +54,8 @@ fn try_scale<S: Scale>(lefts: [Labeled], rights: [Labeled]) {
     lefts,
     rights,
     starts_at_zero,
-    value => Own { value },
-    value => Own { value },
+    value => Own<S>(value),
+    value => Own<S>(value),
   )
   is_right_or_refused<S, Counted<S>>(lefts, rights, counts_ones, value => Counted { value }, n => n)
   is_right_or_refused<S, Timed<S>>(
@@ -154,7 +83,7 @@ type Steps = Int where -2000 <= it <= 2000
 // The lists are empty, so the length is the only point that each call is given.
 fn is_refused_as_length<S: Scale>(steps: Steps) {
   nothing_at_all = spans(List<Own<S>>(), point => point, point => point)
-  (labels, length) = (List<Int>(), Own<S> { value: value_on<S>(steps) })
+  (labels, length) = (List<Int>(), Own<S>(value_on<S>(steps)))
   rule: Rule<Own<S>> = :shares_at_least(length)
   expect panics(() => shortest_gap(length))
   expect panics(() => nothing_at_all.pairs(nothing_at_all, rule))
@@ -170,4 +99,15 @@ test "a length whose zero isn't at position 0 is refused, and never called negat
   is_refused_as_length<From1970>(steps)
   is_refused_as_length<FromBelowZero>(steps)
   is_refused_as_length<SixtiesFromBelowZero>(steps)
+}
+
+test "points that reach the ends of Int agree with the model" (
+  lefts: List<Labeled>,
+  rights: List<Labeled>,
+) {
+  inputs = inputs_of(lefts, rights)
+  every_call_agrees<Counted<Ones>>(inputs, greatest, value => Counted { value }, steps => steps)
+
+  // These points reach much further than their lengths do.
+  every_call_agrees<Timed<Ones>>(inputs, 1 << 60, value => Timed { value }, microseconds)
 }
