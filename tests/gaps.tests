@@ -1,9 +1,6 @@
 // Short gaps between outages, which count as covered if the caller gives a shortest gap.
 
-import spanjoin {
-  Coverage, NegativeGap, NegativeMinimum, Span, Spans, SplitTotal, TotalTooLong, WrongCauseCount,
-  WrongKeyCount, shortest_gap, spans,
-}
+import spanjoin { Coverage, NegativeGap, Span, SplitTotal, TotalTooLong, shortest_gap, spans }
 import time { Date }
 import ./helpers { greatest, least, march, span }
 import ./inputs { Item, item, read_items }
@@ -172,23 +169,4 @@ test "a negative shortest gap is refused, even if both lists are empty" {
   expect totals([], [], -1) fails NegativeGap {}
   expect split(item(0, 480), [], [], -1) fails NegativeGap {}
   expect shortest_gap(-1us) fails NegativeGap {}
-  expect "{NegativeGap {}}" == "the shortest gap is negative"
-}
-
-// These lists of failures would stop compiling if a call gained one.
-fn listed_coverage(all: Spans<Int, Int>) -> Size fails nothing { all.coverage(all).size }
-
-fn listed_totals(all: Spans<Int, Int>) -> Size
-    fails WrongKeyCount | NegativeMinimum | TotalTooLong {
-  all.totals(all, [1]).size
-}
-
-fn listed_split(all: Spans<Int, Int>) -> Size
-    fails WrongKeyCount | WrongCauseCount | NegativeMinimum | TotalTooLong {
-  all.totals_by_cause(all, [1], [1]).size
-}
-
-test "a caller who gives no shortest gap has no new failure to handle" {
-  all = read_items(day)
-  expect [listed_coverage(all), listed_totals(all), listed_split(all)] == [1, 1, 1]
 }

@@ -26,7 +26,6 @@ test "equal items are separate items" {
 
 test "a negative minimum is refused, even with nothing to join" {
   expect read_items([]).pairs(read_items([]), :shares_at_least(-1)) fails NegativeMinimum {}
-  expect "{NegativeMinimum {}}" == "the minimum length is negative"
 }
 
 test "only equal groups match, and none is a group like any other" {

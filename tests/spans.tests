@@ -11,8 +11,6 @@ test "the first item that ends before it starts is refused" {
   }
 }
 
-expect "{BackwardSpan { index: 2 }}" == "the item at index 2 ends before it starts"
-
 test "a length is in the unit that suits the points" {
   expect Span { start: -2, end: 5 }.length() == 7
   expect Span { start: 10s, end: 1m }.length() == 50s

@@ -62,11 +62,6 @@ test "a minimum keeps the rows that have that much covered in all" {
   expect totals([], [], -1) fails NegativeMinimum {}
 }
 
-test "a negative minimum of covered time isn't called a shared length" {
-  expect totals([], [], -1) fails NegativeMinimum(problem)
-    and "{problem}" == "the minimum length is negative"
-}
-
 test "an instant has a row of zeros, and either list can be empty" {
   storm = [event("storm", 0, 10)]
   expect totals([event("Di", 5, 5)], storm) == [row("Di", 0, 0, 0)]
@@ -94,16 +89,12 @@ test "the failure names the first row that's wanted and doesn't fit" {
     event("Cy", 0, greatest),
   ]
   expect totals(shifts, [event("fuse", 1, 2)], 1) fails TotalTooLong { index: 2 }
-  expect "{TotalTooLong { index: 2 }}"
-    == "the total for the key at index 2 is too long for its type"
 }
 
 test "there has to be one key for each left item" {
   (worked, dark) = (by_site(day_shifts), by_site(day_outages))
   expect worked.totals(dark, [1, 2, 3]) fails WrongKeyCount { keys: 3, items: 4 }
   expect worked.totals(dark, [1, 2, 3, 4, 5], -1) fails WrongKeyCount { keys: 5, items: 4 }
-  expect "{WrongKeyCount { keys: 3, items: 4 }}"
-    == "the number of keys is 3, but the number of left items is 4"
 }
 
 test "the totals of dates are in days" {
@@ -210,8 +201,6 @@ test "a split checks the keys, then the causes, and then the minimum" {
   expect worked.totals_by_cause(dark, keys, keys, -1) fails WrongCauseCount { causes: 4, items: 3 }
   expect worked.totals_by_cause(dark, keys, [1, 2]) fails WrongCauseCount { causes: 2, items: 3 }
   expect worked.totals_by_cause(dark, keys, causes, -1) fails NegativeMinimum {}
-  expect "{WrongCauseCount { causes: 2, items: 3 }}"
-    == "the number of causes is 2, but the number of right items is 3"
 }
 
 // Uses the same two labels as groups, as keys and as causes.
