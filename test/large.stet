@@ -153,18 +153,9 @@ fn striped(size: Size) {
   long_shifts = read_items(List.filled(size, Item { start: 0, end: 2 * size }))
   (storm, fuse) = (1, 0)
   causes = workers.map(i => if i % 2 == 0 { storm } else { fuse })
-  halves = workers.map(key => SplitTotal<Int, Int, Int> {
-    key,
-    whole: 2 * size,
-    covered: size,
-    uncovered: size,
-    causes: [
-      Charge { cause: storm, length: size - size / 2 },
-      Charge { cause: fuse, length: size / 2 },
-    ],
-  })
-
-  verify(total_both_ways(long_shifts, outages, workers, causes) == halves, "the long shifts")
+  halves = [(storm, size - size / 2), (fuse, size / 2)]
+  long_rows = workers.map(key => split_row(key, 2 * size, halves))
+  verify(total_both_ways(long_shifts, outages, workers, causes) == long_rows, "the long shifts")
 
   Console.print("The same, with a shortest gap of 2:")
   bridged = total_both_ways(long_shifts, outages, workers, causes, shortest_gap(2))
@@ -173,14 +164,7 @@ fn striped(size: Size) {
 
   Console.print("Each shift has one outage, with a cause of its own:")
   short_shifts = read_items(workers.map(i => Item { start: 2 * i, end: 2 * i + 2 }))
-  singles = workers.map(key => SplitTotal<Int, Int, Int> {
-    key,
-    whole: 2,
-    covered: 1,
-    uncovered: 1,
-    causes: [Charge { cause: key, length: 1 }],
-  })
-
+  singles = workers.map(key => split_row(key, 2, [(key, 1)]))
   verify(total_both_ways(short_shifts, outages, workers, workers) == singles, "the short shifts")
 }
 
