@@ -158,9 +158,10 @@ fn total_and_cut<P: Point, Group: Key + Copy>(
   spec covered = pieces.map(each => each.covered)
   spec uncovered = pieces.map(each => each.uncovered)
   prove every key in keys {
-    left.lost_time(keys, key, right, shortest) == time_in(covered, left, keys, key)
+    left.covered_time_with_gaps(keys, key, right, shortest) == time_in(covered, left, keys, key)
       and left.whole_time(keys, key)
-        == left.lost_time(keys, key, right, shortest) + time_in(uncovered, left, keys, key)
+        == left.covered_time_with_gaps(keys, key, right, shortest)
+          + time_in(uncovered, left, keys, key)
   } by {
     pieces_add_up(left, right, keys, key, covered, uncovered, shortest)
   }
@@ -217,9 +218,9 @@ proof fn pieces_add_up<P: Point, Group: Key>(
     }
   }
 
-  claim left.lost_time(keys, key, right, shortest) == time_in(covered, left, keys, key)
+  claim left.covered_time_with_gaps(keys, key, right, shortest) == time_in(covered, left, keys, key)
   claim left.whole_time(keys, key)
-    == left.lost_time(keys, key, right, shortest) + time_in(uncovered, left, keys, key)
+    == left.covered_time_with_gaps(keys, key, right, shortest) + time_in(uncovered, left, keys, key)
 
   spanjoin.opposites_add_up(
     left,
@@ -320,11 +321,11 @@ fn total_with_two_gaps<P: Point, Group: Key + Copy>(
 
   prove every key in keys {
     if gap_steps(lesser) <= gap_steps(greater) {
-      left.lost_time(keys, key, right, gap_steps(lesser))
-        <= left.lost_time(keys, key, right, gap_steps(greater))
+      left.covered_time_with_gaps(keys, key, right, gap_steps(lesser))
+        <= left.covered_time_with_gaps(keys, key, right, gap_steps(greater))
     }
   } by {
-    spanjoin.lost_time_grows(left, right, keys, key, gap_steps(lesser), gap_steps(greater))
+    spanjoin.covered_time_grows(left, right, keys, key, gap_steps(lesser), gap_steps(greater))
   }
 
   (left.totals(right, keys, minimum, lesser), left.totals(right, keys, minimum, greater))

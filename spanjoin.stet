@@ -165,7 +165,7 @@ pub fn Spans.pairs<P: Point, Group: Key + Copy>(
     }
   }
 
-  wanted = criteria(rule, touching)
+  wanted = convert_rule(rule, touching)
   (lefts, rights) = line_up(self, right)
   join.links(lefts, rights, wanted).map(link => pair(lefts, rights, link.left, link.right))
 }
@@ -189,7 +189,7 @@ pub fn Spans.counts<P: Point, Group: Key + Copy>(
     }
   }
 
-  wanted = criteria(rule, touching)
+  wanted = convert_rule(rule, touching)
   (lefts, rights) = line_up(self, right)
   summary.counts(lefts, rights, wanted)
 }
@@ -235,7 +235,7 @@ pub fn Spans.largest_overlaps<P: Point, Group: Key + Copy>(
     }
   }
 
-  wanted = criteria(rule, touching)
+  wanted = convert_rule(rule, touching)
   (lefts, rights) = line_up(self, right)
   winners = largest.overlaps(lefts, rights, wanted)
   List.filled_by(
@@ -273,7 +273,7 @@ pub fn Spans.coverage<P: Point, Group: Key + Copy>(
   }
 
   (lefts, rights) = line_up(self, right)
-  cover.coverage<P>(lefts, rights, shortest_steps(gap))
+  cover.coverage<P>(lefts, rights, convert_gap(gap))
 }
 
 // Returns a row for each different key, in order of first appearance. `keys` has one for each item
@@ -293,7 +293,7 @@ pub fn Spans.totals<P: Point, Group: Key + Copy, K: Key + Copy>(
   claim (fails NegativeMinimum) == (keys.size == @spans.size and steps_in(minimum) < 0)
   claim if fails TotalTooLong { index } {
     keys.get(index) is some(key)
-      and @lost_time(keys, key, right, gap_steps(gap)) >= steps_in(minimum)
+      and @covered_time_with_gaps(keys, key, right, gap_steps(gap)) >= steps_in(minimum)
       and @whole_time(keys, key) > P.Length.greatest_position
   }
 
@@ -302,7 +302,7 @@ pub fn Spans.totals<P: Point, Group: Key + Copy, K: Key + Copy>(
     every row in result {
       keys.has(row.key)
         and row.whole.position() == @whole_time(keys, row.key)
-        and row.covered.position() == @lost_time(keys, row.key, right, gap_steps(gap))
+        and row.covered.position() == @covered_time_with_gaps(keys, row.key, right, gap_steps(gap))
         and row.covered.position() >= steps_in(minimum)
         and row.covered.position() + row.uncovered.position() == row.whole.position()
         and row.uncovered.position() >= 0
@@ -312,7 +312,7 @@ pub fn Spans.totals<P: Point, Group: Key + Copy, K: Key + Copy>(
   // Every key that meets the minimum has a row.
   claim if succeeds {
     every key in keys {
-      if @lost_time(keys, key, right, gap_steps(gap)) >= steps_in(minimum) {
+      if @covered_time_with_gaps(keys, key, right, gap_steps(gap)) >= steps_in(minimum) {
         any row in result { row.key == key }
       }
     }
@@ -329,9 +329,9 @@ pub fn Spans.totals<P: Point, Group: Key + Copy, K: Key + Copy>(
 
   if keys.size != @spans.size { fail WrongKeyCount { keys: keys.size, items: @spans.size } }
 
-  least = minimum_steps(minimum)
+  least = convert_minimum(minimum)
   (lefts, rights) = line_up(self, right)
-  covering = Timeline(bridged_pieces(rights, shortest_steps(gap)))
+  covering = Timeline(bridged_pieces(rights, convert_gap(gap)))
   firsts = first_indexes(keys)
   found = sums.by_key(lefts, firsts, covering, least)
   proof same_totals(self, right, lefts, rights, keys, firsts, covering.pieces, gap_steps(gap))
@@ -375,7 +375,7 @@ pub fn Spans.totals_by_cause<P: Point, Group: Key + Copy, K: Key + Copy, Cause: 
 
   claim if succeeds {
     every row in result {
-      @is_split_of(row.causes, keys, row.key, right, causes, gap_steps(gap))
+      @are_charges_of_with_gaps(row.causes, keys, row.key, right, causes, gap_steps(gap))
     }
   }
 
@@ -384,9 +384,9 @@ pub fn Spans.totals_by_cause<P: Point, Group: Key + Copy, K: Key + Copy, Cause: 
     fail WrongCauseCount { causes: causes.size, items: right.spans.size }
   }
 
-  least = minimum_steps(minimum)
+  least = convert_minimum(minimum)
   (lefts, rights) = line_up(self, right)
-  ledger = Ledger(Timeline(bridged_pieces(rights, shortest_steps(gap))), first_indexes(causes))
+  ledger = Ledger(Timeline(bridged_pieces(rights, convert_gap(gap))), first_indexes(causes))
   firsts = first_indexes(keys)
   found = sums.by_key(lefts, firsts, ledger.cover, least)
 
@@ -408,7 +408,7 @@ pub fn Spans.totals_by_cause<P: Point, Group: Key + Copy, K: Key + Copy, Cause: 
       at => timeline.hold(ledger.cover.pieces, at),
     )
     charged = charges<Cause, P.Length>(shares, causes)
-    prove @is_split_of(charged, keys, key, right, causes, gap_steps(gap)) by {
+    prove @are_charges_of_with_gaps(charged, keys, key, right, causes, gap_steps(gap)) by {
       same_charges(self, right, lefts, rights, keys, firsts, causes, ledger, sum, gap_steps(gap))
       prove every index, cause in causes { first_index(causes, cause) == ledger.causes[index] }
     }

@@ -38,7 +38,7 @@ pub fn by_key(lefts: [Stretch], keys: [Size], cover: Timeline, minimum: Int) -> 
   }
 
   claim every key in 0..keys.size {
-    if keys[key] == key and covered_time(lefts, keys, key, cover.pieces) >= minimum {
+    if keys[key] == key and time_in_cover(lefts, keys, key, cover.pieces) >= minimum {
       any sum in result { sum.key == key }
     }
   }
@@ -104,10 +104,11 @@ pub spec fn is_sum_of(sum: Sum, lefts: [Stretch], keys: [Size], cover: [Piece]) 
     and are_pieces_of(sum.pieces, lefts, keys, sum.key)
     and 0 <= sum.covered <= sum.whole
     and sum.whole == time_of_key(lefts, keys, sum.key, _ => true)
-    and sum.covered == covered_time(lefts, keys, sum.key, cover)
+    and sum.covered == time_in_cover(lefts, keys, sum.key, cover)
 }
 
-pub spec fn covered_time(lefts: [Stretch], keys: [Size], key: Int, cover: [Piece]) -> Int {
+// How much of a key's time the pieces of `cover` have.
+pub spec fn time_in_cover(lefts: [Stretch], keys: [Size], key: Int, cover: [Piece]) -> Int {
   time_of_key(lefts, keys, key, at => hold(cover, at))
 }
 

@@ -2,13 +2,25 @@
 
 part of spanjoin
 
-fn minimum_steps<Length: Point>(minimum: Length?) -> Int {
+fn convert_rule<Length: Point>(rule: Rule<Length>, touching: Bool) -> Criteria {
+  in_steps: Rule<Int> = match rule {
+    :overlaps => :overlaps
+    :contains => :contains
+    :within => :within
+    :shares_at_least(length) => :shares_at_least(checked_position(length))
+  }
+
+  if rules.has_negative_minimum(in_steps) { fail NegativeMinimum {} }
+  Criteria { rule: in_steps, touching }
+}
+
+fn convert_minimum<Length: Point>(minimum: Length?) -> Int {
   steps = checked_position(minimum else return 0)
   if steps < 0 { fail NegativeMinimum {} }
   steps
 }
 
-fn shortest_steps<Length: Point>(gap: ShortestGap<Length>?) -> Int {
+fn convert_gap<Length: Point>(gap: ShortestGap<Length>?) -> Int {
   if gap is some(shortest) { shortest.length.position() } else { 0 }
 }
 
@@ -47,18 +59,6 @@ fn charges<Cause: Key + Copy, Length: Point>(
     cause: causes[share.cause],
     length: length_of<Length>(Int(share.steps)),
   })
-}
-
-fn criteria<Length: Point>(rule: Rule<Length>, touching: Bool) -> Criteria {
-  in_steps: Rule<Int> = match rule {
-    :overlaps => :overlaps
-    :contains => :contains
-    :within => :within
-    :shares_at_least(length) => :shares_at_least(checked_position(length))
-  }
-
-  if rules.has_negative_minimum(in_steps) { fail NegativeMinimum {} }
-  Criteria { rule: in_steps, touching }
 }
 
 // Converts both lists, with one numbering for their groups.

@@ -79,7 +79,7 @@ pub spec fn Spans.whole_time<P: Point, Group: Key, K: Key>(self, keys: [K], key:
 }
 
 // The part of that time which `right` covers, or which is in a gap of fewer steps than `shortest`.
-pub spec fn Spans.lost_time<P: Point, Group: Key, K: Key>(
+pub spec fn Spans.covered_time_with_gaps<P: Point, Group: Key, K: Key>(
   self,
   keys: [K],
   key: K,
@@ -90,7 +90,7 @@ pub spec fn Spans.lost_time<P: Point, Group: Key, K: Key>(
 }
 
 // The part of that time which is charged to a cause.
-pub spec fn Spans.time_lost_to<P: Point, Group: Key, K: Key, Cause: Key>(
+pub spec fn Spans.charged_time_with_gaps<P: Point, Group: Key, K: Key, Cause: Key>(
   self,
   keys: [K],
   key: K,
@@ -160,7 +160,7 @@ pub spec fn Spans.blames<P: Point, Group: Key, Cause: Key>(
 
 // The charges have each cause that's charged any of the key's time, once, with that time. They're
 // in order of length, longest first, and then of first appearance.
-pub spec fn Spans.is_split_of<P: Point, Group: Key, K: Key, Cause: Key>(
+pub spec fn Spans.are_charges_of_with_gaps<P: Point, Group: Key, K: Key, Cause: Key>(
   self,
   charges: [Charge<Cause, P.Length>],
   keys: [K],
@@ -173,11 +173,11 @@ pub spec fn Spans.is_split_of<P: Point, Group: Key, K: Key, Cause: Key>(
     causes.has(charge.cause)
       and charge.length.position() > 0
       and charge.length.position()
-        == @time_lost_to(keys, key, right, causes, charge.cause, shortest)
+        == @charged_time_with_gaps(keys, key, right, causes, charge.cause, shortest)
   }
 
   are_complete = every cause in causes {
-    @time_lost_to(keys, key, right, causes, cause, shortest) == 0
+    @charged_time_with_gaps(keys, key, right, causes, cause, shortest) == 0
       or any charge in charges { charge.cause == cause }
   }
 
@@ -189,7 +189,7 @@ pub spec fn Spans.is_split_of<P: Point, Group: Key, K: Key, Cause: Key>(
   }
 }
 
-// The next three are for claims about a call that gives no shortest gap.
+// The next three are their `_with_gaps` namesakes for a call that gives no shortest gap.
 
 pub spec fn Spans.covered_time<P: Point, Group: Key, K: Key>(
   self,
@@ -197,7 +197,7 @@ pub spec fn Spans.covered_time<P: Point, Group: Key, K: Key>(
   key: K,
   right: Spans<P, Group>,
 ) -> Int {
-  @lost_time(keys, key, right, 0)
+  @covered_time_with_gaps(keys, key, right, 0)
 }
 
 pub spec fn Spans.charged_time<P: Point, Group: Key, K: Key, Cause: Key>(
@@ -208,7 +208,7 @@ pub spec fn Spans.charged_time<P: Point, Group: Key, K: Key, Cause: Key>(
   causes: [Cause],
   cause: Cause,
 ) -> Int {
-  @time_lost_to(keys, key, right, causes, cause, 0)
+  @charged_time_with_gaps(keys, key, right, causes, cause, 0)
 }
 
 pub spec fn Spans.are_charges_of<P: Point, Group: Key, K: Key, Cause: Key>(
@@ -219,7 +219,7 @@ pub spec fn Spans.are_charges_of<P: Point, Group: Key, K: Key, Cause: Key>(
   right: Spans<P, Group>,
   causes: [Cause],
 ) -> Bool {
-  @is_split_of(charges, keys, key, right, causes, 0)
+  @are_charges_of_with_gaps(charges, keys, key, right, causes, 0)
 }
 
 pub spec fn without_causes<K: Copy, Cause, Length: Point>(
@@ -268,6 +268,8 @@ pub spec fn Spans.is_counted_before<P: Point, Group: Key, K: Key>(
   }
 }
 
+// A minimum and a shortest gap as numbers of steps. One that was left out has none.
+
 pub spec fn steps_in<Length: Point>(minimum: Length?) -> Int {
   if minimum is some(length) { length.position() } else { 0 }
 }
@@ -279,4 +281,40 @@ pub spec fn gap_steps<Length: Point>(gap: ShortestGap<Length>?) -> Int {
 // Where a key or a cause first appears.
 pub spec fn first_index<Label: Key>(labels: [Label], label: Label) -> Int {
   labels.find_where(each => each == label) else labels.size
+}
+
+// The rest are older names for the three `_with_gaps` definitions. Only callers' claims use them.
+
+pub spec fn Spans.lost_time<P: Point, Group: Key, K: Key>(
+  self,
+  keys: [K],
+  key: K,
+  right: Spans<P, Group>,
+  shortest: Int,
+) -> Int {
+  @covered_time_with_gaps(keys, key, right, shortest)
+}
+
+pub spec fn Spans.time_lost_to<P: Point, Group: Key, K: Key, Cause: Key>(
+  self,
+  keys: [K],
+  key: K,
+  right: Spans<P, Group>,
+  causes: [Cause],
+  cause: Cause,
+  shortest: Int,
+) -> Int {
+  @charged_time_with_gaps(keys, key, right, causes, cause, shortest)
+}
+
+pub spec fn Spans.is_split_of<P: Point, Group: Key, K: Key, Cause: Key>(
+  self,
+  charges: [Charge<Cause, P.Length>],
+  keys: [K],
+  key: K,
+  right: Spans<P, Group>,
+  causes: [Cause],
+  shortest: Int,
+) -> Bool {
+  @are_charges_of_with_gaps(charges, keys, key, right, causes, shortest)
 }

@@ -43,7 +43,7 @@ internal proof fn only_gaps_count<P: Point, Group: Key>(
   }
 }
 
-internal proof fn lost_time_grows<P: Point, Group: Key, K: Key>(
+internal proof fn covered_time_grows<P: Point, Group: Key, K: Key>(
   left: Spans<P, Group>,
   right: Spans<P, Group>,
   keys: [K],
@@ -52,7 +52,8 @@ internal proof fn lost_time_grows<P: Point, Group: Key, K: Key>(
   greater: Int,
 ) {
   require lesser <= greater
-  claim left.lost_time(keys, key, right, lesser) <= left.lost_time(keys, key, right, greater)
+  claim left.covered_time_with_gaps(keys, key, right, lesser)
+    <= left.covered_time_with_gaps(keys, key, right, greater)
 
   prove every index in 0..left.spans.size {
     left.time_added(

@@ -72,8 +72,8 @@ proof fn same_totals<P: Point, Group: Key, K: Key>(
   claim every index, key in keys {
     first_index(keys, key) == firsts[index]
       and left.whole_time(keys, key) == measure.time_of_key(lefts, firsts, firsts[index], _ => true)
-      and left.lost_time(keys, key, right, shortest)
-        == sums.covered_time(lefts, firsts, firsts[index], pieces)
+      and left.covered_time_with_gaps(keys, key, right, shortest)
+        == sums.time_in_cover(lefts, firsts, firsts[index], pieces)
   } by {
     prove every own, stretch in lefts {
       every position in stretch.start..stretch.end {
@@ -142,7 +142,7 @@ proof fn same_charges<P: Point, Group: Key, K: Key, Cause: Key>(
   require are_bridged_pieces(ledger.cover.pieces, rights, shortest)
   require sums.is_sum_of(sum, lefts, firsts, ledger.cover.pieces)
   claim every index, cause in causes {
-    left.time_lost_to(keys, keys[sum.key], right, causes, cause, shortest)
+    left.charged_time_with_gaps(keys, keys[sum.key], right, causes, cause, shortest)
       == ledger.time_charged(ledger.causes[index], sum.pieces)
   } by {
     pieces = split.charged_to(ledger.causes[index], ledger.cover.pieces, ledger.causes)
