@@ -17,6 +17,44 @@ spec fn have_same_groups<P: Point, Group: Key>(
   }
 }
 
+// `lefts` and `rights` are what `line_up` made of the two lists, and `firsts` numbers the keys.
+spec fn are_lined_up<P: Point, Group: Key, K: Key>(
+  left: Spans<P, Group>,
+  right: Spans<P, Group>,
+  lefts: [Stretch],
+  rights: [Stretch],
+  keys: [K],
+  firsts: [Size],
+) -> Bool {
+  is_left_lined_up(left, lefts, keys, firsts)
+    and have_same_ends(rights, right.spans)
+    and have_same_groups(left, lefts, right, rights)
+}
+
+spec fn is_left_lined_up<P: Point, Group: Key, K: Key>(
+  left: Spans<P, Group>,
+  lefts: [Stretch],
+  keys: [K],
+  firsts: [Size],
+) -> Bool {
+  have_same_ends(lefts, left.spans)
+    and have_same_groups(left, lefts, left, lefts)
+    and keys.size == lefts.size
+    and sums.are_first_indexes(firsts, keys)
+}
+
+// The right list is lined up with one left item, which has this group and this stretch.
+spec fn is_right_lined_up<P: Point, Group: Key>(
+  right: Spans<P, Group>,
+  rights: [Stretch],
+  group: Group,
+  stretch: Stretch,
+) -> Bool {
+  have_same_ends(rights, right.spans) and every other, each in rights {
+    (each.group == stretch.group) == (right.groups[other] == group)
+  }
+}
+
 proof fn same_time<P: Point, Group: Key, K: Key>(
   left: Spans<P, Group>,
   lefts: [Stretch],
@@ -26,8 +64,7 @@ proof fn same_time<P: Point, Group: Key, K: Key>(
   by_position: fn(Group, Int) -> Bool,
   by_place: fn(Int) -> Bool,
 ) {
-  require have_same_ends(lefts, left.spans), have_same_groups(left, lefts, left, lefts)
-  require keys.size == lefts.size, sums.are_first_indexes(firsts, keys), 0 <= owner < keys.size
+  require is_left_lined_up(left, lefts, keys, firsts), 0 <= owner < keys.size
   require every index, stretch in lefts {
     every position in stretch.start..stretch.end {
       by_position(left.groups[index], position)
@@ -65,9 +102,7 @@ proof fn same_totals<P: Point, Group: Key, K: Key>(
   pieces: [timeline.Piece],
   shortest: Int,
 ) {
-  require have_same_ends(lefts, left.spans), have_same_groups(left, lefts, left, lefts)
-  require have_same_ends(rights, right.spans), have_same_groups(left, lefts, right, rights)
-  require keys.size == lefts.size, sums.are_first_indexes(firsts, keys)
+  require are_lined_up(left, right, lefts, rights, keys, firsts)
   require are_bridged_pieces(pieces, rights, shortest)
   claim every index, key in keys {
     first_index(keys, key) == firsts[index]
@@ -103,7 +138,6 @@ spec fn are_bridged_pieces(pieces: [timeline.Piece], rights: [Stretch], shortest
     and gaps.fill_short_gaps(pieces, rights, shortest)
 }
 
-// `stretch` is a left item's, and `group` is its group.
 proof fn same_cover<P: Point, Group: Key>(
   right: Spans<P, Group>,
   rights: [Stretch],
@@ -113,11 +147,7 @@ proof fn same_cover<P: Point, Group: Key>(
   position: Int,
   shortest: Int,
 ) {
-  require have_same_ends(rights, right.spans), stretch.start <= position < stretch.end
-  require every other, each in rights {
-    (each.group == stretch.group) == (right.groups[other] == group)
-  }
-
+  require is_right_lined_up(right, rights, group, stretch), stretch.start <= position < stretch.end
   require are_bridged_pieces(pieces, rights, shortest)
   claim right.counts_as_covered(group, position, shortest)
     == timeline.hold(pieces, timeline.place_of(stretch.group, position))
@@ -135,9 +165,7 @@ proof fn same_charges<P: Point, Group: Key, K: Key, Cause: Key>(
   sum: Sum,
   shortest: Int,
 ) {
-  require have_same_ends(lefts, left.spans), have_same_groups(left, lefts, left, lefts)
-  require have_same_ends(rights, right.spans), have_same_groups(left, lefts, right, rights)
-  require keys.size == lefts.size, sums.are_first_indexes(firsts, keys)
+  require are_lined_up(left, right, lefts, rights, keys, firsts)
   require causes.size == rights.size, sums.are_first_indexes(ledger.causes, causes)
   require are_bridged_pieces(ledger.cover.pieces, rights, shortest)
   require sums.is_sum_of(sum, lefts, firsts, ledger.cover.pieces)
@@ -168,7 +196,6 @@ proof fn same_charges<P: Point, Group: Key, K: Key, Cause: Key>(
   }
 }
 
-// `stretch` is a left item's, and `group` is its group.
 proof fn same_blame<P: Point, Group: Key, Cause: Key>(
   right: Spans<P, Group>,
   rights: [Stretch],
@@ -179,11 +206,8 @@ proof fn same_blame<P: Point, Group: Key, Cause: Key>(
   stretch: Stretch,
   shortest: Int,
 ) {
-  require have_same_ends(rights, right.spans), causes.size == rights.size, 0 <= index < causes.size
-  require every other, each in rights {
-    (each.group == stretch.group) == (right.groups[other] == group)
-  }
-
+  require is_right_lined_up(right, rights, group, stretch)
+  require causes.size == rights.size, 0 <= index < causes.size
   require sums.are_first_indexes(ledger.causes, causes)
   require are_bridged_pieces(ledger.cover.pieces, rights, shortest)
   claim every position in stretch.start..stretch.end {
@@ -222,11 +246,7 @@ proof fn piece_is_blamed<P: Point, Group: Key, Cause: Key>(
   position: Int,
   shortest: Int,
 ) {
-  require have_same_ends(rights, right.spans), causes.size == rights.size
-  require every other, each in rights {
-    (each.group == stretch.group) == (right.groups[other] == group)
-  }
-
+  require is_right_lined_up(right, rights, group, stretch), causes.size == rights.size
   require gaps.is_bridged_rightly(piece, rights, shortest), stretch.start <= position < stretch.end
   require piece.start <= timeline.place_of(stretch.group, position) < piece.end
   require right.counts_as_covered(group, position, shortest)
