@@ -327,13 +327,8 @@ pub fn Spans.totals<P: Point, Group: Key + Copy, K: Key + Copy>(
     }
   }
 
-  if keys.size != @spans.size { fail WrongKeyCount { keys: keys.size, items: @spans.size } }
-
-  least = convert_minimum(minimum)
-  (lefts, rights) = line_up(self, right)
-  covering = Timeline(bridged_pieces(rights, convert_gap(gap)))
-  firsts = first_indexes(keys)
-  found = sums.by_key(lefts, firsts, covering, least)
+  check_key_count(keys.size, @spans.size)
+  Summed { lefts, rights, firsts, covering, found } = sum_by_key(self, right, keys, minimum, gap)
   proof same_totals(self, right, lefts, rights, keys, firsts, covering.pieces, gap_steps(gap))
   found.map(sum => total<K, P.Length>(sum, keys))
 }
@@ -379,16 +374,13 @@ pub fn Spans.totals_by_cause<P: Point, Group: Key + Copy, K: Key + Copy, Cause: 
     }
   }
 
-  if keys.size != @spans.size { fail WrongKeyCount { keys: keys.size, items: @spans.size } }
+  check_key_count(keys.size, @spans.size)
   if causes.size != right.spans.size {
     fail WrongCauseCount { causes: causes.size, items: right.spans.size }
   }
 
-  least = convert_minimum(minimum)
-  (lefts, rights) = line_up(self, right)
-  ledger = Ledger(Timeline(bridged_pieces(rights, convert_gap(gap))), first_indexes(causes))
-  firsts = first_indexes(keys)
-  found = sums.by_key(lefts, firsts, ledger.cover, least)
+  Summed { lefts, rights, firsts, covering, found } = sum_by_key(self, right, keys, minimum, gap)
+  ledger = Ledger(covering, first_indexes(causes))
 
   var rows = List<SplitTotal<K, Cause, P.Length>>()
   for done, sum in found {

@@ -24,6 +24,35 @@ fn convert_gap<Length: Point>(gap: ShortestGap<Length>?) -> Int {
   if gap is some(shortest) { shortest.length.position() } else { 0 }
 }
 
+fn check_key_count(keys: Size, items: Size) {
+  if keys != items { fail WrongKeyCount { keys, items } }
+}
+
+// What both kinds of totals start from. `covering` is the right list's covered time, and `found`
+// has a sum for each row. The other fields are the converted lists, which only the proofs read.
+data Summed {
+  lefts: List<Stretch>,
+  rights: List<Stretch>,
+  firsts: List<Size>,
+  covering: Timeline,
+  found: List<Sum>,
+}
+
+fn sum_by_key<P: Point, Group: Key + Copy, K: Key + Copy>(
+  left: Spans<P, Group>,
+  right: Spans<P, Group>,
+  keys: [K],
+  minimum: P.Length?,
+  gap: ShortestGap<P.Length>?,
+) -> Summed {
+  least = convert_minimum(minimum)
+  (lefts, rights) = line_up(left, right)
+  covering = Timeline(bridged_pieces(rights, convert_gap(gap)))
+  firsts = first_indexes(keys)
+  found = sums.by_key(lefts, firsts, covering, least)
+  Summed { lefts, rights, firsts, covering, found }
+}
+
 fn total<K: Copy, Length: Point>(sum: Sum, keys: [K]) -> Total<K, Length> {
   from keys
 
