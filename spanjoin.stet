@@ -9,7 +9,7 @@ part parts/convert, parts/definitions, parts/errors
 part proofs/gaps, proofs/totals
 
 import ./core/cover
-import ./core/gaps { bridged_pieces }
+import ./core/gaps { bridged_segments }
 import ./core/join
 import ./core/largest
 import ./core/measure
@@ -329,7 +329,7 @@ pub fn Spans.totals<P: Point, Group: Key + Copy, K: Key + Copy>(
 
   check_key_count(keys.size, @spans.size)
   Summed { lefts, rights, firsts, covering, found } = sum_by_key(self, right, keys, minimum, gap)
-  proof same_totals(self, right, lefts, rights, keys, firsts, covering.pieces, gap_steps(gap))
+  proof same_totals(self, right, lefts, rights, keys, firsts, covering.segments, gap_steps(gap))
   found.map(sum => total<K, P.Length>(sum, keys))
 }
 
@@ -391,13 +391,13 @@ pub fn Spans.totals_by_cause<P: Point, Group: Key + Copy, K: Key + Copy, Cause: 
     }
 
     Total { key, whole, covered, uncovered } = total<K, P.Length>(sum, keys)
-    shares = ledger.shares(sum.pieces)
+    shares = ledger.shares(sum.segments)
     proof measure.counted_once(
-      sum.pieces,
+      sum.segments,
       lefts,
       firsts,
       sum.key,
-      at => timeline.hold(ledger.cover.pieces, at),
+      at => timeline.hold(ledger.cover.segments, at),
     )
     charged = charges<Cause, P.Length>(shares, causes)
     prove @are_charges_of_with_gaps(charged, keys, key, right, causes, gap_steps(gap)) by {

@@ -1,14 +1,14 @@
-// Lemmas which show that adding up pieces is the same as counting places one at a time. Nothing
+// Lemmas which show that adding up segments is the same as counting places one at a time. Nothing
 // here is compiled.
 
 import ./stretch { Stretch }
 import ./timeline {
-  Piece, all_shared, are_in_order, end_of, hold, place_of, shared, start_of, take_up,
+  Segment, all_shared, are_in_order, end_of, hold, place_of, shared, start_of, take_up,
 }
 
-// The number of the pieces' places that pass a test.
-pub spec fn time_where(pieces: [Piece], test: fn(Int) -> Bool) -> Int {
-  pieces.sum(piece => range_list(piece.start, piece.end).count(test))
+// The number of the segments' places that pass a test.
+pub spec fn time_where(segments: [Segment], test: fn(Int) -> Bool) -> Int {
+  segments.sum(segment => range_list(segment.start, segment.end).count(test))
 }
 
 pub spec fn includes(stretch: Stretch, at: Int) -> Bool {
@@ -25,10 +25,15 @@ pub spec fn is_taken(stretches: [Stretch], keys: [Size], key: Int, count: Int, a
   }
 }
 
-// The pieces have just the places that a key's stretches do, and have each of them once.
-pub spec fn are_pieces_of(pieces: [Piece], stretches: [Stretch], keys: [Size], key: Int) -> Bool {
-  are_in_order(pieces) and every at in 0..1 << 121 {
-    hold(pieces, at) == is_taken(stretches, keys, key, stretches.size, at)
+// The segments have just the places that a key's stretches do, and have each of them once.
+pub spec fn are_segments_of(
+  segments: [Segment],
+  stretches: [Stretch],
+  keys: [Size],
+  key: Int,
+) -> Bool {
+  are_in_order(segments) and every at in 0..1 << 121 {
+    hold(segments, at) == is_taken(stretches, keys, key, stretches.size, at)
   }
 }
 
@@ -57,22 +62,22 @@ pub spec fn added_by(
     .count(at => not is_taken(stretches, keys, key, index, at) and test(at))
 }
 
-// A key's pieces have just as much time as its stretches do, however those overlap.
+// A key's segments have just as much time as its stretches do, however those overlap.
 pub proof fn counted_once(
-  pieces: [Piece],
+  segments: [Segment],
   stretches: [Stretch],
   keys: [Size],
   key: Int,
   test: fn(Int) -> Bool,
 ) {
-  require keys.size == stretches.size, are_pieces_of(pieces, stretches, keys, key)
-  claim time_where(pieces, test) == time_of_key(stretches, keys, key, test)
+  require keys.size == stretches.size, are_segments_of(segments, stretches, keys, key)
+  claim time_where(segments, test) == time_of_key(stretches, keys, key, test)
 
-  pieces_on_line(pieces, 1 << 121, test)
+  segments_on_line(segments, 1 << 121, test)
   stretches_on_line(stretches, keys, key, stretches.size, 1 << 121, test)
   count_same(
     range_list(0, 1 << 121),
-    at => hold(pieces, at) and test(at),
+    at => hold(segments, at) and test(at),
     at => is_taken(stretches, keys, key, stretches.size, at) and test(at),
   )
 }
@@ -105,13 +110,14 @@ proof fn stretches_on_line(
   )
 }
 
-proof fn pieces_on_line(pieces: [Piece], end: Int, test: fn(Int) -> Bool) {
-  require are_in_order(pieces), end >= 1 << 121
-  claim time_where(pieces, test) == range_list(0, end).count(at => hold(pieces, at) and test(at))
+proof fn segments_on_line(segments: [Segment], end: Int, test: fn(Int) -> Bool) {
+  require are_in_order(segments), end >= 1 << 121
+  claim time_where(segments, test)
+    == range_list(0, end).count(at => hold(segments, at) and test(at))
 
-  if pieces.last() is some(last) {
-    earlier = pieces[..pieces.size - 1]
-    pieces_on_line(earlier, end, test)
+  if segments.last() is some(last) {
+    earlier = segments[..segments.size - 1]
+    segments_on_line(earlier, end, test)
     one_more_range(
       0,
       end,
@@ -119,19 +125,19 @@ proof fn pieces_on_line(pieces: [Piece], end: Int, test: fn(Int) -> Bool) {
       last.end,
       at => hold(earlier, at) and test(at),
       test,
-      at => hold(pieces, at) and test(at),
+      at => hold(segments, at) and test(at),
     )
   }
 }
 
-pub proof fn shared_is_counted(pieces: [Piece], other: Piece) {
-  require are_in_order(pieces)
-  claim all_shared(pieces, other)
-    == range_list(other.start, other.end).count(at => hold(pieces, at))
-  claim 0 <= all_shared(pieces, other) <= other.end - other.start
+pub proof fn shared_is_counted(segments: [Segment], other: Segment) {
+  require are_in_order(segments)
+  claim all_shared(segments, other)
+    == range_list(other.start, other.end).count(at => hold(segments, at))
+  claim 0 <= all_shared(segments, other) <= other.end - other.start
 
-  if pieces.last() is some(last) {
-    earlier = pieces[..pieces.size - 1]
+  if segments.last() is some(last) {
+    earlier = segments[..segments.size - 1]
     shared_is_counted(earlier, other)
     start = min(max(last.start, other.start), other.end)
     one_more_range(
@@ -141,7 +147,7 @@ pub proof fn shared_is_counted(pieces: [Piece], other: Piece) {
       start + shared(last, other),
       at => hold(earlier, at),
       _ => true,
-      at => hold(pieces, at),
+      at => hold(segments, at),
     )
   }
 }

@@ -2,7 +2,7 @@
 // item that has it.
 
 import ./measure { shared_is_counted, time_where }
-import ./timeline { Piece, Timeline, all_shared, are_in_order, hold, only_those_met, shared }
+import ./timeline { Segment, Timeline, all_shared, are_in_order, hold, only_those_met, shared }
 
 pub data Share { cause: Size, steps: i128 }
 
@@ -14,52 +14,52 @@ pub type Ledger {
   // For each group, the causes that are charged any of its time.
   causes_in: List<List<Size>>,
 }
-  claim lists_every_cause(@causes_in, @cover.pieces, @causes)
+  claim lists_every_cause(@causes_in, @cover.segments, @causes)
   claim every listed in @causes_in {
     listed.all_distinct(cause => cause) and every cause in listed { @by_cause.has(cause) }
   }
   claim every cause, timeline in @by_cause {
-    timeline.pieces == charged_to(cause, @cover.pieces, @causes)
+    timeline.segments == charged_to(cause, @cover.segments, @causes)
   }
 
 // `causes` has each right item's cause.
 pub fn Ledger.new(take cover: Timeline, take causes: List<Size>) -> Ledger {
-  proved require every piece in cover.pieces { piece.index < causes.size }
+  proved require every segment in cover.segments { segment.index < causes.size }
   proved require every cause in causes { cause < causes.size }
   claim never panics
   claim terminates
   claim identical(result.cover, cover) and result.causes == causes
 
   var by_cause = Map<Size, Timeline>()
-  for cause, pieces in cover.pieces.group_by(piece => causes[piece.index]) {
-    prove pieces == charged_to(cause, cover.pieces, causes)
-    by_cause[cause] = Timeline(pieces)
+  for cause, segments in cover.segments.group_by(segment => causes[segment.index]) {
+    prove segments == charged_to(cause, cover.segments, causes)
+    by_cause[cause] = Timeline(segments)
   }
 
-  causes_in = causes_by_group(cover.pieces, causes)
+  causes_in = causes_by_group(cover.segments, causes)
   Ledger { cover, causes, by_cause, causes_in }
 }
 
-// The result ends at the last group that has a piece. A set for each group would be simpler than a
-// list, but makes the split slower if there are many groups or causes.
-fn causes_by_group(pieces: [Piece], causes: [Size]) -> List<List<Size>> {
-  proved require are_in_order(pieces), every piece in pieces { piece.index < causes.size }
+// The result ends at the last group that has a segment. A set for each group would be simpler than
+// a list, but makes the split slower if there are many groups or causes.
+fn causes_by_group(segments: [Segment], causes: [Size]) -> List<List<Size>> {
+  proved require are_in_order(segments), every segment in segments { segment.index < causes.size }
   proved require every cause in causes { cause < causes.size }
   claim never panics
   claim terminates
-  claim lists_every_cause(result, pieces, causes)
+  claim lists_every_cause(result, segments, causes)
   claim every listed in result {
     listed.all_distinct(cause => cause) and every cause in listed {
-      any piece in pieces { causes[piece.index] == cause }
+      any segment in segments { causes[segment.index] == cause }
     }
   }
 
-  groups = if pieces.last() is some(last) { last.group() + 1 } else { 0 }
+  groups = if segments.last() is some(last) { last.group() + 1 } else { 0 }
   var causes_in = List.filled(groups, List<Size>()), latest_group = List.filled(causes.size, -1)
-  for done, piece in pieces {
+  for done, segment in segments {
     // The groups come in order, so a cause is new to this one unless it's the latest to list it.
     invariant every cause, latest in latest_group {
-      (done == pieces.size or latest <= pieces[done].group())
+      (done == segments.size or latest <= segments[done].group())
         and (latest == -1 or (0 <= latest < groups and causes_in[latest].has(cause)))
     }
 
@@ -68,7 +68,7 @@ fn causes_by_group(pieces: [Piece], causes: [Size]) -> List<List<Size>> {
         and every cause in listed { cause < causes.size and group <= latest_group[cause] }
     }
 
-    (group, cause) = (piece.group(), causes[piece.index])
+    (group, cause) = (segment.group(), causes[segment.index])
     if latest_group[cause] != group {
       latest_group[cause] = group
       causes_in[group].push(cause)
@@ -79,7 +79,7 @@ fn causes_by_group(pieces: [Piece], causes: [Size]) -> List<List<Size>> {
 }
 
 // Each cause that's charged for any part of `own`, longest first, and then in order of cause.
-pub fn Ledger.shares(self, own: [Piece]) -> List<Share> {
+pub fn Ledger.shares(self, own: [Segment]) -> List<Share> {
   proved require are_in_order(own)
   claim never panics
   claim terminates
@@ -92,7 +92,7 @@ pub fn Ledger.shares(self, own: [Piece]) -> List<Share> {
   }
 
   claim every share in result { share.steps <= result.sum(each => each.steps) }
-  claim result.sum(share => share.steps) == time_where(own, at => hold(@cover.pieces, at))
+  claim result.sum(share => share.steps) == time_where(own, at => hold(@cover.segments, at))
   claim every j in 0..result.size {
     every i in 0..j {
       (-result[i].steps, result[i].cause) < (-result[j].steps, result[j].cause)
@@ -100,7 +100,7 @@ pub fn Ledger.shares(self, own: [Piece]) -> List<Share> {
   }
 
   var charged = Map<Size, i128>()
-  for done, piece in own {
+  for done, segment in own {
     invariant every cause, steps in charged {
       @causes.has(cause) and 0 < steps and (done == own.size or steps <= own[done].start)
     }
@@ -109,18 +109,18 @@ pub fn Ledger.shares(self, own: [Piece]) -> List<Share> {
       (charged.get(cause) else 0) == @time_charged(cause, own[..done])
     }
 
-    invariant charged.values().sum() == time_where(own[..done], at => hold(@cover.pieces, at))
+    invariant charged.values().sum() == time_where(own[..done], at => hold(@cover.segments, at))
 
     prove every cause: Size {
       @time_charged(cause, own[..done + 1])
         == @time_charged(cause, own[..done])
-          + all_shared(charged_to(cause, @cover.pieces, @causes), piece)
+          + all_shared(charged_to(cause, @cover.segments, @causes), segment)
     } by {
-      shared_is_counted(charged_to(cause, @cover.pieces, @causes), piece)
+      shared_is_counted(charged_to(cause, @cover.segments, @causes), segment)
     }
 
-    proof shared_is_counted(@cover.pieces, piece)
-    @charge(piece, edit charged)
+    proof shared_is_counted(@cover.segments, segment)
+    @charge(segment, edit charged)
   }
 
   var shares = charged.map((cause, steps) => Share { cause, steps })
@@ -128,8 +128,8 @@ pub fn Ledger.shares(self, own: [Piece]) -> List<Share> {
   shares
 }
 
-// This visits either the pieces that `own` meets or its group's causes, whichever are fewer.
-fn Ledger.charge(self, own: Piece, edit charged: Map<Size, i128>) {
+// This visits either the segments that `own` meets or its group's causes, whichever are fewer.
+fn Ledger.charge(self, own: Segment, edit charged: Map<Size, i128>) {
   proved require every cause, steps in charged { @causes.has(cause) and 0 < steps <= own.start }
   claim never panics
   claim terminates
@@ -137,16 +137,16 @@ fn Ledger.charge(self, own: Piece, edit charged: Map<Size, i128>) {
   claim every cause: Size {
     (charged.get(cause) else 0)
       == ((old charged).get(cause) else 0)
-        + all_shared(charged_to(cause, @cover.pieces, @causes), own)
+        + all_shared(charged_to(cause, @cover.segments, @causes), own)
   }
 
-  claim charged.values().sum() == (old charged).values().sum() + all_shared(@cover.pieces, own)
+  claim charged.values().sum() == (old charged).values().sum() + all_shared(@cover.segments, own)
 
   own_causes = @causes_in.get(own.group()) else return
   (first, after) = @cover.met_by(own)
   if after - first <= own_causes.size {
-    met = @cover.pieces[first..after]
-    for done, piece in met {
+    met = @cover.segments[first..after]
+    for done, segment in met {
       invariant every cause, steps in charged {
         @causes.has(cause)
           and 0 < steps <= own.end
@@ -162,16 +162,16 @@ fn Ledger.charge(self, own: Piece, edit charged: Map<Size, i128>) {
       invariant charged.values().sum()
         == (old charged).values().sum() + all_shared(met[..done], own)
 
-      charged.get_or_insert(@causes[piece.index], 0) += piece.overlap(own)
+      charged.get_or_insert(@causes[segment.index], 0) += segment.overlap(own)
     }
 
-    proof only_those_met(@cover.pieces, first, after, piece => shared(piece, own))
+    proof only_those_met(@cover.segments, first, after, segment => shared(segment, own))
     prove every cause: Size {
       met.sum(each => part_for(cause, each, @causes, own))
-        == all_shared(charged_to(cause, @cover.pieces, @causes), own)
+        == all_shared(charged_to(cause, @cover.segments, @causes), own)
     } by {
-      only_those_met(@cover.pieces, first, after, each => part_for(cause, each, @causes, own))
-      parts_add_up(cause, @cover.pieces, @causes, own)
+      only_those_met(@cover.segments, first, after, each => part_for(cause, each, @causes, own))
+      parts_add_up(cause, @cover.segments, @causes, own)
     }
   } else {
     for done, cause in own_causes {
@@ -180,69 +180,79 @@ fn Ledger.charge(self, own: Piece, edit charged: Map<Size, i128>) {
         (charged.get(each) else 0)
           == ((old charged).get(each) else 0)
             + (if own_causes[..done].has(each) {
-              all_shared(charged_to(each, @cover.pieces, @causes), own)
+              all_shared(charged_to(each, @cover.segments, @causes), own)
             } else {
               0
             })
       }
 
       invariant charged.values().sum()
-        == (old charged).values().sum() + shared_by(own_causes[..done], @cover.pieces, @causes, own)
+        == (old charged).values().sum()
+          + shared_by(own_causes[..done], @cover.segments, @causes, own)
 
       timeline = @by_cause.get(cause) else panic("each cause that's charged has a timeline")
-      proof shared_is_counted(timeline.pieces, own)
-      proof one_more_cause(own_causes[..done], cause, @cover.pieces, @causes, own)
+      proof shared_is_counted(timeline.segments, own)
+      proof one_more_cause(own_causes[..done], cause, @cover.segments, @causes, own)
       steps = timeline.time_in(own)
       if steps > 0 { charged.get_or_insert(cause, 0) += steps }
     }
 
-    prove shared_by(own_causes, @cover.pieces, @causes, own) == all_shared(@cover.pieces, own)
+    prove shared_by(own_causes, @cover.segments, @causes, own) == all_shared(@cover.segments, own)
   }
 }
 
-pub spec fn charged_to(cause: Size, pieces: [Piece], causes: [Size]) -> List<Piece> {
-  pieces.filter(piece => causes.get(piece.index) == cause)
+pub spec fn charged_to(cause: Size, segments: [Segment], causes: [Size]) -> List<Segment> {
+  segments.filter(segment => causes.get(segment.index) == cause)
 }
 
-pub spec fn Ledger.time_charged(self, cause: Size, own: [Piece]) -> Int {
-  time_where(own, at => hold(charged_to(cause, @cover.pieces, @causes), at))
+pub spec fn Ledger.time_charged(self, cause: Size, own: [Segment]) -> Int {
+  time_where(own, at => hold(charged_to(cause, @cover.segments, @causes), at))
 }
 
-// Each piece's cause is in the list for its group.
-spec fn lists_every_cause(causes_in: [List<Size>], pieces: [Piece], causes: [Size]) -> Bool {
-  every piece in pieces {
-    causes.get(piece.index) is some(cause)
-      and causes_in.get(piece.group()) is some(listed)
+// Each segment's cause is in the list for its group.
+spec fn lists_every_cause(causes_in: [List<Size>], segments: [Segment], causes: [Size]) -> Bool {
+  every segment in segments {
+    causes.get(segment.index) is some(cause)
+      and causes_in.get(segment.group()) is some(listed)
       and listed.has(cause)
   }
 }
 
-spec fn part_for(cause: Size, piece: Piece, causes: [Size], own: Piece) -> Int {
-  if causes.get(piece.index) == cause { shared(piece, own) } else { 0 }
+spec fn part_for(cause: Size, segment: Segment, causes: [Size], own: Segment) -> Int {
+  if causes.get(segment.index) == cause { shared(segment, own) } else { 0 }
 }
 
 // How much of `own` is charged to any of the listed causes.
-spec fn shared_by(listed: [Size], pieces: [Piece], causes: [Size], own: Piece) -> Int {
-  pieces.sum(piece => if causes.get(piece.index) is some(cause) and listed.has(cause) {
-    shared(piece, own)
+spec fn shared_by(listed: [Size], segments: [Segment], causes: [Size], own: Segment) -> Int {
+  segments.sum(segment => if causes.get(segment.index) is some(cause) and listed.has(cause) {
+    shared(segment, own)
   } else {
     0
   })
 }
 
-proof fn parts_add_up(cause: Size, pieces: [Piece], causes: [Size], own: Piece) {
-  claim pieces.sum(each => part_for(cause, each, causes, own))
-    == all_shared(charged_to(cause, pieces, causes), own)
+proof fn parts_add_up(cause: Size, segments: [Segment], causes: [Size], own: Segment) {
+  claim segments.sum(each => part_for(cause, each, causes, own))
+    == all_shared(charged_to(cause, segments, causes), own)
 
-  if pieces.size > 0 { parts_add_up(cause, pieces[..pieces.size - 1], causes, own) }
+  if segments.size > 0 {
+    parts_add_up(cause, segments[..segments.size - 1], causes, own)
+  }
 }
 
-proof fn one_more_cause(listed: [Size], cause: Size, pieces: [Piece], causes: [Size], own: Piece) {
+proof fn one_more_cause(
+  listed: [Size],
+  cause: Size,
+  segments: [Segment],
+  causes: [Size],
+  own: Segment,
+) {
   require not listed.has(cause)
-  claim shared_by(listed + [cause], pieces, causes, own)
-    == shared_by(listed, pieces, causes, own) + all_shared(charged_to(cause, pieces, causes), own)
+  claim shared_by(listed + [cause], segments, causes, own)
+    == shared_by(listed, segments, causes, own)
+      + all_shared(charged_to(cause, segments, causes), own)
 
-  if pieces.size > 0 {
-    one_more_cause(listed, cause, pieces[..pieces.size - 1], causes, own)
+  if segments.size > 0 {
+    one_more_cause(listed, cause, segments[..segments.size - 1], causes, own)
   }
 }

@@ -1,10 +1,10 @@
 // Adds up each key's time, in steps. A key is known by the index of the first item that has it.
 
 import ./measure {
-  are_pieces_of, counted_once, includes, shared_is_counted, time_of_key, time_where,
+  are_segments_of, counted_once, includes, shared_is_counted, time_of_key, time_where,
 }
 import ./stretch { Stretch }
-import ./timeline { Piece, Timeline, are_in_order, hold, pieces_of }
+import ./timeline { Segment, Timeline, are_in_order, hold, segments_of }
 
 // For each label, the index of the first one that's equal to it.
 pub fn first_indexes<Label: Key + Copy>(labels: [Label]) -> List<Size> {
@@ -23,9 +23,9 @@ pub fn first_indexes<Label: Key + Copy>(labels: [Label]) -> List<Size> {
   firsts
 }
 
-// `pieces` is all that the key's items take up. The lengths are i128s because they may not fit in
+// `segments` is all that the key's items take up. The lengths are i128s because they may not fit in
 // an Int, and that's no fault unless the key's row is to be returned.
-pub data Sum { key: Size, pieces: List<Piece>, whole: i128, covered: i128 }
+pub data Sum { key: Size, segments: List<Segment>, whole: i128, covered: i128 }
 
 // The sums of the keys that have `minimum` covered or more, in order of key. `keys` has each left
 // item's key, and `cover` is what the right items take up.
@@ -34,11 +34,11 @@ pub fn by_key(lefts: [Stretch], keys: [Size], cover: Timeline, minimum: Int) -> 
   claim never panics
   claim terminates
   claim every sum in result {
-    is_sum_of(sum, lefts, keys, cover.pieces) and sum.covered >= minimum
+    is_sum_of(sum, lefts, keys, cover.segments) and sum.covered >= minimum
   }
 
   claim every key in 0..keys.size {
-    if keys[key] == key and time_in_cover(lefts, keys, key, cover.pieces) >= minimum {
+    if keys[key] == key and time_in_cover(lefts, keys, key, cover.segments) >= minimum {
       any sum in result { sum.key == key }
     }
   }
@@ -65,50 +65,50 @@ pub fn by_key(lefts: [Stretch], keys: [Size], cover: Timeline, minimum: Int) -> 
 
     if keys[key] != key { continue }
 
-    pieces = pieces_of(stretches)
+    segments = segments_of(stretches)
 
-    // The pieces have each of the key's places once, so adding them up counts nothing twice.
-    prove are_pieces_of(pieces, lefts, keys, key)
-    proof counted_once(pieces, lefts, keys, key, _ => true)
-    proof counted_once(pieces, lefts, keys, key, at => hold(cover.pieces, at))
+    // The segments have each of the key's places once, so adding them up counts nothing twice.
+    prove are_segments_of(segments, lefts, keys, key)
+    proof counted_once(segments, lefts, keys, key, _ => true)
+    proof counted_once(segments, lefts, keys, key, at => hold(cover.segments, at))
 
-    sum = add_up(key, pieces, cover)
+    sum = add_up(key, segments, cover)
     if sum.covered >= minimum { found.push(sum) }
   }
 
   found
 }
 
-fn add_up(key: Size, take pieces: List<Piece>, cover: Timeline) -> Sum {
-  proved require are_in_order(pieces)
+fn add_up(key: Size, take segments: List<Segment>, cover: Timeline) -> Sum {
+  proved require are_in_order(segments)
   claim never panics
   claim terminates
-  claim result.key == key and result.pieces == pieces and 0 <= result.covered <= result.whole
-  claim result.whole == time_where(pieces, _ => true)
-  claim result.covered == time_where(pieces, at => hold(cover.pieces, at))
+  claim result.key == key and result.segments == segments and 0 <= result.covered <= result.whole
+  claim result.whole == time_where(segments, _ => true)
+  claim result.covered == time_where(segments, at => hold(cover.segments, at))
 
   var whole = i128(0), covered = i128(0)
-  for done, piece in pieces {
-    invariant 0 <= covered <= whole and (done == pieces.size or whole <= pieces[done].start)
+  for done, segment in segments {
+    invariant 0 <= covered <= whole and (done == segments.size or whole <= segments[done].start)
 
-    proof shared_is_counted(cover.pieces, piece)
-    whole += piece.length()
-    covered += cover.time_in(piece)
+    proof shared_is_counted(cover.segments, segment)
+    whole += segment.length()
+    covered += cover.time_in(segment)
   }
 
-  Sum { key, pieces, whole, covered }
+  Sum { key, segments, whole, covered }
 }
 
-pub spec fn is_sum_of(sum: Sum, lefts: [Stretch], keys: [Size], cover: [Piece]) -> Bool {
+pub spec fn is_sum_of(sum: Sum, lefts: [Stretch], keys: [Size], cover: [Segment]) -> Bool {
   keys.get(sum.key) == sum.key
-    and are_pieces_of(sum.pieces, lefts, keys, sum.key)
+    and are_segments_of(sum.segments, lefts, keys, sum.key)
     and 0 <= sum.covered <= sum.whole
     and sum.whole == time_of_key(lefts, keys, sum.key, _ => true)
     and sum.covered == time_in_cover(lefts, keys, sum.key, cover)
 }
 
-// How much of a key's time the pieces of `cover` have.
-pub spec fn time_in_cover(lefts: [Stretch], keys: [Size], key: Int, cover: [Piece]) -> Int {
+// How much of a key's time the segments of `cover` have.
+pub spec fn time_in_cover(lefts: [Stretch], keys: [Size], key: Int, cover: [Segment]) -> Int {
   time_of_key(lefts, keys, key, at => hold(cover, at))
 }
 

@@ -47,7 +47,7 @@ fn sum_by_key<P: Point, Group: Key + Copy, K: Key + Copy>(
 ) -> Summed {
   least = convert_minimum(minimum)
   (lefts, rights) = line_up(left, right)
-  covering = Timeline(bridged_pieces(rights, convert_gap(gap)))
+  covering = Timeline(bridged_segments(rights, convert_gap(gap)))
   firsts = first_indexes(keys)
   found = sums.by_key(lefts, firsts, covering, least)
   Summed { lefts, rights, firsts, covering, found }

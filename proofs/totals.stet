@@ -99,24 +99,24 @@ proof fn same_totals<P: Point, Group: Key, K: Key>(
   rights: [Stretch],
   keys: [K],
   firsts: [Size],
-  pieces: [timeline.Piece],
+  segments: [timeline.Segment],
   shortest: Int,
 ) {
   require are_lined_up(left, right, lefts, rights, keys, firsts)
-  require are_bridged_pieces(pieces, rights, shortest)
+  require are_bridged_segments(segments, rights, shortest)
   claim every index, key in keys {
     first_index(keys, key) == firsts[index]
       and left.whole_time(keys, key) == measure.time_of_key(lefts, firsts, firsts[index], _ => true)
       and left.covered_time_with_gaps(keys, key, right, shortest)
-        == sums.time_in_cover(lefts, firsts, firsts[index], pieces)
+        == sums.time_in_cover(lefts, firsts, firsts[index], segments)
   } by {
     prove every own, stretch in lefts {
       every position in stretch.start..stretch.end {
         right.counts_as_covered(left.groups[own], position, shortest)
-          == timeline.hold(pieces, timeline.place_of(stretch.group, position))
+          == timeline.hold(segments, timeline.place_of(stretch.group, position))
       }
     } by {
-      same_cover(right, rights, pieces, left.groups[own], stretch, position, shortest)
+      same_cover(right, rights, segments, left.groups[own], stretch, position, shortest)
     }
 
     same_time(left, lefts, keys, firsts, index, (_, _) => true, _ => true)
@@ -127,30 +127,34 @@ proof fn same_totals<P: Point, Group: Key, K: Key>(
       firsts,
       index,
       (group, position) => right.counts_as_covered(group, position, shortest),
-      at => timeline.hold(pieces, at),
+      at => timeline.hold(segments, at),
     )
   }
 }
 
-spec fn are_bridged_pieces(pieces: [timeline.Piece], rights: [Stretch], shortest: Int) -> Bool {
-  (every piece in pieces { gaps.is_bridged_rightly(piece, rights, shortest) })
-    and (every stretch in rights { timeline.take_up(pieces, stretch) })
-    and gaps.fill_short_gaps(pieces, rights, shortest)
+spec fn are_bridged_segments(
+  segments: [timeline.Segment],
+  rights: [Stretch],
+  shortest: Int,
+) -> Bool {
+  (every segment in segments { gaps.is_bridged_rightly(segment, rights, shortest) })
+    and (every stretch in rights { timeline.take_up(segments, stretch) })
+    and gaps.fill_short_gaps(segments, rights, shortest)
 }
 
 proof fn same_cover<P: Point, Group: Key>(
   right: Spans<P, Group>,
   rights: [Stretch],
-  pieces: [timeline.Piece],
+  segments: [timeline.Segment],
   group: Group,
   stretch: Stretch,
   position: Int,
   shortest: Int,
 ) {
   require is_right_lined_up(right, rights, group, stretch), stretch.start <= position < stretch.end
-  require are_bridged_pieces(pieces, rights, shortest)
+  require are_bridged_segments(segments, rights, shortest)
   claim right.counts_as_covered(group, position, shortest)
-    == timeline.hold(pieces, timeline.place_of(stretch.group, position))
+    == timeline.hold(segments, timeline.place_of(stretch.group, position))
 }
 
 proof fn same_charges<P: Point, Group: Key, K: Key, Cause: Key>(
@@ -167,23 +171,23 @@ proof fn same_charges<P: Point, Group: Key, K: Key, Cause: Key>(
 ) {
   require are_lined_up(left, right, lefts, rights, keys, firsts)
   require causes.size == rights.size, sums.are_first_indexes(ledger.causes, causes)
-  require are_bridged_pieces(ledger.cover.pieces, rights, shortest)
-  require sums.is_sum_of(sum, lefts, firsts, ledger.cover.pieces)
+  require are_bridged_segments(ledger.cover.segments, rights, shortest)
+  require sums.is_sum_of(sum, lefts, firsts, ledger.cover.segments)
   claim every index, cause in causes {
     left.charged_time_with_gaps(keys, keys[sum.key], right, causes, cause, shortest)
-      == ledger.time_charged(ledger.causes[index], sum.pieces)
+      == ledger.time_charged(ledger.causes[index], sum.segments)
   } by {
-    pieces = split.charged_to(ledger.causes[index], ledger.cover.pieces, ledger.causes)
+    segments = split.charged_to(ledger.causes[index], ledger.cover.segments, ledger.causes)
     prove every own, stretch in lefts {
       every position in stretch.start..stretch.end {
         right.charges_to(causes, cause, left.groups[own], position, shortest)
-          == timeline.hold(pieces, timeline.place_of(stretch.group, position))
+          == timeline.hold(segments, timeline.place_of(stretch.group, position))
       }
     } by {
       same_blame(right, rights, causes, ledger, index, left.groups[own], stretch, shortest)
     }
 
-    measure.counted_once(sum.pieces, lefts, firsts, sum.key, at => timeline.hold(pieces, at))
+    measure.counted_once(sum.segments, lefts, firsts, sum.key, at => timeline.hold(segments, at))
     same_time(
       left,
       lefts,
@@ -191,7 +195,7 @@ proof fn same_charges<P: Point, Group: Key, K: Key, Cause: Key>(
       firsts,
       sum.key,
       (group, position) => right.charges_to(causes, cause, group, position, shortest),
-      at => timeline.hold(pieces, at),
+      at => timeline.hold(segments, at),
     )
   }
 }
@@ -209,23 +213,24 @@ proof fn same_blame<P: Point, Group: Key, Cause: Key>(
   require is_right_lined_up(right, rights, group, stretch)
   require causes.size == rights.size, 0 <= index < causes.size
   require sums.are_first_indexes(ledger.causes, causes)
-  require are_bridged_pieces(ledger.cover.pieces, rights, shortest)
+  require are_bridged_segments(ledger.cover.segments, rights, shortest)
   claim every position in stretch.start..stretch.end {
     right.charges_to(causes, causes[index], group, position, shortest) == timeline.hold(
-      split.charged_to(ledger.causes[index], ledger.cover.pieces, ledger.causes),
+      split.charged_to(ledger.causes[index], ledger.cover.segments, ledger.causes),
       timeline.place_of(stretch.group, position),
     )
   } by {
     at = timeline.place_of(stretch.group, position)
-    same_cover(right, rights, ledger.cover.pieces, group, stretch, position, shortest)
+    same_cover(right, rights, ledger.cover.segments, group, stretch, position, shortest)
 
-    if ledger.cover.pieces.first_where(piece => piece.start <= at < piece.end) is some(piece) {
-      piece_is_blamed(
+    if ledger.cover.segments.first_where(segment => segment.start <= at < segment.end)
+        is some(segment) {
+      segment_is_blamed(
         right,
         rights,
         causes,
         causes[index],
-        piece,
+        segment,
         group,
         stretch,
         position,
@@ -235,43 +240,45 @@ proof fn same_blame<P: Point, Group: Key, Cause: Key>(
   }
 }
 
-proof fn piece_is_blamed<P: Point, Group: Key, Cause: Key>(
+proof fn segment_is_blamed<P: Point, Group: Key, Cause: Key>(
   right: Spans<P, Group>,
   rights: [Stretch],
   causes: [Cause],
   cause: Cause,
-  piece: timeline.Piece,
+  segment: timeline.Segment,
   group: Group,
   stretch: Stretch,
   position: Int,
   shortest: Int,
 ) {
   require is_right_lined_up(right, rights, group, stretch), causes.size == rights.size
-  require gaps.is_bridged_rightly(piece, rights, shortest), stretch.start <= position < stretch.end
-  require piece.start <= timeline.place_of(stretch.group, position) < piece.end
+  require gaps.is_bridged_rightly(segment, rights, shortest),
+    stretch.start <= position < stretch.end
+  require segment.start <= timeline.place_of(stretch.group, position) < segment.end
   require right.counts_as_covered(group, position, shortest)
-  claim right.charges_to(causes, cause, group, position, shortest) == (causes[piece.index] == cause)
+  claim right.charges_to(causes, cause, group, position, shortest)
+    == (causes[segment.index] == cause)
 
-  own = rights[piece.index]
+  own = rights[segment.index]
   prove own.group == stretch.group
 
-  // In a gap, the position that decides is the last one of the piece's own stretch.
+  // In a gap, the position that decides is the last one of the segment's own stretch.
   deciding = min(position, own.end - 1)
-  prove right.includes(piece.index, group, deciding)
+  prove right.includes(segment.index, group, deciding)
   prove every other, each in right.spans {
     if right.includes(other, group, deciding) {
-      (right.spans[piece.index].start.position(), piece.index) <= (each.start.position(), other)
+      (right.spans[segment.index].start.position(), segment.index) <= (each.start.position(), other)
     }
   }
 
-  prove right.blames(causes, cause, group, deciding) == (causes[piece.index] == cause)
+  prove right.blames(causes, cause, group, deciding) == (causes[segment.index] == cause)
   if position >= own.end {
     prove every other, each in rights {
       if right.takes_time(other, group) { each.end <= own.end or position < each.start }
     }
 
     prove not right.covers(group, position)
-    prove right.is_last_to_end(piece.index, group, position)
+    prove right.is_last_to_end(segment.index, group, position)
     prove every last in 0..rights.size {
       if right.is_last_to_end(last, group, position) { right.spans[last].end.position() == own.end }
     }
