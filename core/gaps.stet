@@ -1,12 +1,80 @@
-// Fills in the short gaps between a list's segments, for the totals.
+// The time that a list covers, with its short gaps filled in. That's kept in two shapes, for speed.
+// Both ask `is_short_gap` which gaps to fill, and their claims both use `are_close`.
 
 import ./stretch { Stretch }
 import ./timeline {
   Segment, are_in_order, end_of, hold, is_charged_rightly, segments_of, start_of, take_up,
 }
 
+fn is_short_gap(start: i128, end: i128, shortest: Int) -> Bool { end - start < shortest }
+
+// All that the stretches cover, in order, as blocks with a gap between any two of a group.
+// Gaps of fewer steps than `shortest` are filled in.
+//
+// This is for `coverage`, which doesn't ask whose time it is. Making the blocks by joining up
+// `bridged_segments` would give the same answer, but made that call up to 15% slower.
+pub fn bridged_blocks(stretches: [Stretch], shortest: Int) -> List<Stretch> {
+  claim never panics
+  claim terminates
+  claim are_blocks(result)
+  claim every group: Size {
+    every position: Int {
+      covers(result, group, position) == counts_as_covered(stretches, group, position, shortest)
+    }
+  }
+
+  var sorted = stretches.filter(stretch => stretch.start < stretch.end)
+  sorted.sort_by_int(stretch => stretch.start)
+  sorted.sort_by_int(stretch => stretch.group)
+
+  var blocks = List<Stretch>()
+  for done, stretch in sorted {
+    invariant every block in blocks {
+      every later in sorted[done..] { (block.group, block.start) <= (later.group, later.start) }
+    }
+
+    invariant are_blocks(blocks)
+    invariant every j in 0..blocks.size {
+      every i in 0..j {
+        if blocks[i].group == blocks[j].group { blocks[j].start - blocks[i].end >= shortest }
+      }
+    }
+
+    invariant every earlier in sorted[..done] {
+      any block in blocks {
+        block.group == earlier.group and block.start <= earlier.start and earlier.end <= block.end
+      }
+    }
+
+    invariant every block in blocks {
+      any own in stretches {
+        own.group == block.group and own.start < own.end and own.end == block.end
+      }
+    }
+
+    invariant every block in blocks {
+      every position in block.start..block.end {
+        counts_as_covered(stretches, block.group, position, shortest)
+      }
+    }
+
+    if edit blocks.last() is some(last)
+        and last.group == stretch.group
+        and (stretch.start <= last.end or is_short_gap(last.end, stretch.start, shortest)) {
+      last.end = max(last.end, stretch.end)
+    } else {
+      blocks.push(stretch)
+    }
+  }
+
+  blocks
+}
+
 // The stretches' segments, each made to run on through any gap after it that has fewer steps than
 // `shortest`. So a gap is charged to the same stretch as the place just before it.
+//
+// This is for the totals. They can't use `bridged_blocks`, since a block doesn't say which stretch
+// each part of it is charged to. Keeping that is what makes this the slower of the two.
 pub fn bridged_segments(stretches: [Stretch], shortest: Int) -> List<Segment> {
   claim never panics
   claim terminates
@@ -29,7 +97,7 @@ pub fn bridged_segments(stretches: [Stretch], shortest: Int) -> List<Segment> {
     (before, after) = (segments[next - 1], segments[next])
 
     // On the line, one group's end can be as little as a step from the next one's start.
-    if after.start - before.end < shortest
+    if is_short_gap(before.end, after.start, shortest)
         and stretches[before.index].group == stretches[after.index].group {
       segments[next - 1].end = after.start
     }
@@ -38,6 +106,44 @@ pub fn bridged_segments(stretches: [Stretch], shortest: Int) -> List<Segment> {
   proof only_short_gaps(segments, exact, stretches, shortest)
   proof all_short_gaps(segments, exact, stretches, shortest)
   segments
+}
+
+// Two stretches of a group, in order, that are less than `shortest` apart. This doesn't call
+// `is_short_gap`, so that a slip there fails the proofs.
+pub spec fn are_close(before: Stretch, after: Stretch, shortest: Int) -> Bool {
+  before.group == after.group
+    and before.start < before.end < after.start < after.end
+    and after.start - before.end < shortest
+}
+
+pub spec fn covers(stretches: [Stretch], group: Int, position: Int) -> Bool {
+  any stretch in stretches {
+    stretch.group == group and stretch.start <= position < stretch.end
+  }
+}
+
+// Whether the position is covered, or is between two stretches that are less than `shortest` apart.
+pub spec fn counts_as_covered(
+  stretches: [Stretch],
+  group: Int,
+  position: Int,
+  shortest: Int,
+) -> Bool {
+  covers(stretches, group, position) or any before in stretches {
+    any after in stretches {
+      are_close(before, after, shortest)
+        and before.group == group
+        and before.end <= position < after.start
+    }
+  }
+}
+
+pub spec fn are_blocks(blocks: [Stretch]) -> Bool {
+  (every block in blocks { block.start < block.end }) and every j in 0..blocks.size {
+    every i in 0..j {
+      (blocks[i].group, blocks[i].end) < (blocks[j].group, blocks[j].start)
+    }
+  }
 }
 
 // The segment is charged rightly up to the end of its own stretch, and any more of it is a short
@@ -69,12 +175,6 @@ pub spec fn fill_short_gaps(segments: [Segment], stretches: [Stretch], shortest:
       }
     }
   }
-}
-
-pub spec fn are_close(before: Stretch, after: Stretch, shortest: Int) -> Bool {
-  before.group == after.group
-    and before.start < before.end < after.start < after.end
-    and after.start - before.end < shortest
 }
 
 spec fn bridged_end(exact: [Segment], k: Int, stretches: [Stretch], shortest: Int) -> Int {
