@@ -402,7 +402,9 @@ pub fn Spans.totals_by_cause<P: Point, Group: Key + Copy, K: Key + Copy, Cause: 
     charged = charges<Cause, P.Length>(shares, causes)
     prove @are_charges_of_with_gaps(charged, keys, key, right, causes, gap_steps(gap)) by {
       same_charges(self, right, lefts, rights, keys, firsts, causes, ledger, sum, gap_steps(gap))
-      prove every index, cause in causes { first_index(causes, cause) == ledger.causes[index] }
+      prove every index, cause in causes {
+        first_index(causes, cause) == ledger.cause_of_item[index]
+      }
     }
 
     rows.push(SplitTotal { key, whole, covered, uncovered, causes: charged })

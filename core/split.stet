@@ -9,17 +9,17 @@ pub data Share { cause: Size, steps: i128 }
 // What the right items cover, both as a whole and for each cause that any of it is charged to.
 pub type Ledger {
   pub readonly cover: Timeline,
-  pub readonly causes: List<Size>,
-  by_cause: Map<Size, Timeline>,
+  pub readonly cause_of_item: List<Size>,
+  timeline_of_cause: Map<Size, Timeline>,
   // For each group, the causes that are charged any of its time.
-  causes_in: List<List<Size>>,
+  causes_in_group: List<List<Size>>,
 }
-  claim lists_every_cause(@causes_in, @cover.segments, @causes)
-  claim every listed in @causes_in {
-    listed.all_distinct(cause => cause) and every cause in listed { @by_cause.has(cause) }
+  claim lists_every_cause(@causes_in_group, @cover.segments, @cause_of_item)
+  claim every listed in @causes_in_group {
+    listed.all_distinct(cause => cause) and every cause in listed { @timeline_of_cause.has(cause) }
   }
-  claim every cause, timeline in @by_cause {
-    timeline.segments == charged_to(cause, @cover.segments, @causes)
+  claim every cause, timeline in @timeline_of_cause {
+    timeline.segments == charged_to(cause, @cover.segments, @cause_of_item)
   }
 
 // `causes` has each right item's cause.
@@ -28,16 +28,16 @@ pub fn Ledger.new(take cover: Timeline, take causes: List<Size>) -> Ledger {
   proved require every cause in causes { cause < causes.size }
   claim never panics
   claim terminates
-  claim identical(result.cover, cover) and result.causes == causes
+  claim identical(result.cover, cover) and result.cause_of_item == causes
 
-  var by_cause = Map<Size, Timeline>()
+  var timeline_of_cause = Map<Size, Timeline>()
   for cause, segments in cover.segments.group_by(segment => causes[segment.index]) {
     prove segments == charged_to(cause, cover.segments, causes)
-    by_cause[cause] = Timeline(segments)
+    timeline_of_cause[cause] = Timeline(segments)
   }
 
-  causes_in = causes_by_group(cover.segments, causes)
-  Ledger { cover, causes, by_cause, causes_in }
+  causes_in_group = causes_by_group(cover.segments, causes)
+  Ledger { cover, cause_of_item: causes, timeline_of_cause, causes_in_group }
 }
 
 // The result ends at the last group that has a segment. A set for each group would be simpler than
@@ -55,15 +55,16 @@ fn causes_by_group(segments: [Segment], causes: [Size]) -> List<List<Size>> {
   }
 
   groups = if segments.last() is some(last) { last.group() + 1 } else { 0 }
-  var causes_in = List.filled(groups, List<Size>()), latest_group = List.filled(causes.size, -1)
+  var causes_in_group = List.filled(groups, List<Size>())
+  var latest_group = List.filled(causes.size, -1)
   for done, segment in segments {
     // The groups come in order, so a cause is new to this one unless it's the latest to list it.
     invariant every cause, latest in latest_group {
       (done == segments.size or latest <= segments[done].group())
-        and (latest == -1 or (0 <= latest < groups and causes_in[latest].has(cause)))
+        and (latest == -1 or (0 <= latest < groups and causes_in_group[latest].has(cause)))
     }
 
-    invariant every group, listed in causes_in {
+    invariant every group, listed in causes_in_group {
       listed.all_distinct(cause => cause)
         and every cause in listed { cause < causes.size and group <= latest_group[cause] }
     }
@@ -71,11 +72,11 @@ fn causes_by_group(segments: [Segment], causes: [Size]) -> List<List<Size>> {
     (group, cause) = (segment.group(), causes[segment.index])
     if latest_group[cause] != group {
       latest_group[cause] = group
-      causes_in[group].push(cause)
+      causes_in_group[group].push(cause)
     }
   }
 
-  causes_in
+  causes_in_group
 }
 
 // Each cause that's charged for any part of `own`, longest first, and then in order of cause.
@@ -84,10 +85,12 @@ pub fn Ledger.shares(self, own: [Segment]) -> List<Share> {
   claim never panics
   claim terminates
   claim every share in result {
-    @causes.has(share.cause) and 0 < share.steps and share.steps == @time_charged(share.cause, own)
+    @cause_of_item.has(share.cause)
+      and 0 < share.steps
+      and share.steps == @time_charged(share.cause, own)
   }
 
-  claim every cause in @causes {
+  claim every cause in @cause_of_item {
     @time_charged(cause, own) == 0 or any share in result { share.cause == cause }
   }
 
@@ -102,7 +105,7 @@ pub fn Ledger.shares(self, own: [Segment]) -> List<Share> {
   var charged = Map<Size, i128>()
   for done, segment in own {
     invariant every cause, steps in charged {
-      @causes.has(cause) and 0 < steps and (done == own.size or steps <= own[done].start)
+      @cause_of_item.has(cause) and 0 < steps and (done == own.size or steps <= own[done].start)
     }
 
     invariant every cause: Size {
@@ -114,9 +117,9 @@ pub fn Ledger.shares(self, own: [Segment]) -> List<Share> {
     prove every cause: Size {
       @time_charged(cause, own[..done + 1])
         == @time_charged(cause, own[..done])
-          + all_shared(charged_to(cause, @cover.segments, @causes), segment)
+          + all_shared(charged_to(cause, @cover.segments, @cause_of_item), segment)
     } by {
-      shared_is_counted(charged_to(cause, @cover.segments, @causes), segment)
+      shared_is_counted(charged_to(cause, @cover.segments, @cause_of_item), segment)
     }
 
     proof shared_is_counted(@cover.segments, segment)
@@ -130,25 +133,28 @@ pub fn Ledger.shares(self, own: [Segment]) -> List<Share> {
 
 // This visits either the segments that `own` meets or its group's causes, whichever are fewer.
 fn Ledger.charge(self, own: Segment, edit charged: Map<Size, i128>) {
-  proved require every cause, steps in charged { @causes.has(cause) and 0 < steps <= own.start }
+  proved require every cause, steps in charged {
+    @cause_of_item.has(cause) and 0 < steps <= own.start
+  }
+
   claim never panics
   claim terminates
-  claim every cause, steps in charged { @causes.has(cause) and 0 < steps <= own.end }
+  claim every cause, steps in charged { @cause_of_item.has(cause) and 0 < steps <= own.end }
   claim every cause: Size {
     (charged.get(cause) else 0)
       == ((old charged).get(cause) else 0)
-        + all_shared(charged_to(cause, @cover.segments, @causes), own)
+        + all_shared(charged_to(cause, @cover.segments, @cause_of_item), own)
   }
 
   claim charged.values().sum() == (old charged).values().sum() + all_shared(@cover.segments, own)
 
-  own_causes = @causes_in.get(own.group()) else return
+  own_causes = @causes_in_group.get(own.group()) else return
   (first, after) = @cover.met_by(own)
   if after - first <= own_causes.size {
     met = @cover.segments[first..after]
     for done, segment in met {
       invariant every cause, steps in charged {
-        @causes.has(cause)
+        @cause_of_item.has(cause)
           and 0 < steps <= own.end
           and (done == met.size or steps <= max(own.start, met[done].start))
       }
@@ -156,31 +162,36 @@ fn Ledger.charge(self, own: Segment, edit charged: Map<Size, i128>) {
       invariant every cause: Size {
         (charged.get(cause) else 0)
           == ((old charged).get(cause) else 0)
-            + met[..done].sum(each => part_for(cause, each, @causes, own))
+            + met[..done].sum(each => part_for(cause, each, @cause_of_item, own))
       }
 
       invariant charged.values().sum()
         == (old charged).values().sum() + all_shared(met[..done], own)
 
-      charged.get_or_insert(@causes[segment.index], 0) += segment.overlap(own)
+      charged.get_or_insert(@cause_of_item[segment.index], 0) += segment.overlap(own)
     }
 
     proof only_those_met(@cover.segments, first, after, segment => shared(segment, own))
     prove every cause: Size {
-      met.sum(each => part_for(cause, each, @causes, own))
-        == all_shared(charged_to(cause, @cover.segments, @causes), own)
+      met.sum(each => part_for(cause, each, @cause_of_item, own))
+        == all_shared(charged_to(cause, @cover.segments, @cause_of_item), own)
     } by {
-      only_those_met(@cover.segments, first, after, each => part_for(cause, each, @causes, own))
-      parts_add_up(cause, @cover.segments, @causes, own)
+      only_those_met(
+        @cover.segments,
+        first,
+        after,
+        each => part_for(cause, each, @cause_of_item, own),
+      )
+      parts_add_up(cause, @cover.segments, @cause_of_item, own)
     }
   } else {
     for done, cause in own_causes {
-      invariant every each, steps in charged { @causes.has(each) and 0 < steps <= own.end }
+      invariant every each, steps in charged { @cause_of_item.has(each) and 0 < steps <= own.end }
       invariant every each: Size {
         (charged.get(each) else 0)
           == ((old charged).get(each) else 0)
             + (if own_causes[..done].has(each) {
-              all_shared(charged_to(each, @cover.segments, @causes), own)
+              all_shared(charged_to(each, @cover.segments, @cause_of_item), own)
             } else {
               0
             })
@@ -188,16 +199,18 @@ fn Ledger.charge(self, own: Segment, edit charged: Map<Size, i128>) {
 
       invariant charged.values().sum()
         == (old charged).values().sum()
-          + shared_by(own_causes[..done], @cover.segments, @causes, own)
+          + shared_by(own_causes[..done], @cover.segments, @cause_of_item, own)
 
-      timeline = @by_cause.get(cause) else panic("each cause that's charged has a timeline")
+      timeline =
+        @timeline_of_cause.get(cause) else panic("each cause that's charged has a timeline")
       proof shared_is_counted(timeline.segments, own)
-      proof one_more_cause(own_causes[..done], cause, @cover.segments, @causes, own)
+      proof one_more_cause(own_causes[..done], cause, @cover.segments, @cause_of_item, own)
       steps = timeline.time_in(own)
       if steps > 0 { charged.get_or_insert(cause, 0) += steps }
     }
 
-    prove shared_by(own_causes, @cover.segments, @causes, own) == all_shared(@cover.segments, own)
+    prove shared_by(own_causes, @cover.segments, @cause_of_item, own)
+      == all_shared(@cover.segments, own)
   }
 }
 
@@ -206,14 +219,18 @@ pub spec fn charged_to(cause: Size, segments: [Segment], causes: [Size]) -> List
 }
 
 pub spec fn Ledger.time_charged(self, cause: Size, own: [Segment]) -> Int {
-  time_where(own, at => hold(charged_to(cause, @cover.segments, @causes), at))
+  time_where(own, at => hold(charged_to(cause, @cover.segments, @cause_of_item), at))
 }
 
 // Each segment's cause is in the list for its group.
-spec fn lists_every_cause(causes_in: [List<Size>], segments: [Segment], causes: [Size]) -> Bool {
+spec fn lists_every_cause(
+  causes_in_group: [List<Size>],
+  segments: [Segment],
+  causes: [Size],
+) -> Bool {
   every segment in segments {
     causes.get(segment.index) is some(cause)
-      and causes_in.get(segment.group()) is some(listed)
+      and causes_in_group.get(segment.group()) is some(listed)
       and listed.has(cause)
   }
 }

@@ -170,14 +170,15 @@ proof fn same_charges<P: Point, Group: Key, K: Key, Cause: Key>(
   shortest: Int,
 ) {
   require are_lined_up(left, right, lefts, rights, keys, firsts)
-  require causes.size == rights.size, sums.are_first_indexes(ledger.causes, causes)
+  require causes.size == rights.size, sums.are_first_indexes(ledger.cause_of_item, causes)
   require are_bridged_segments(ledger.cover.segments, rights, shortest)
   require sums.is_sum_of(sum, lefts, firsts, ledger.cover.segments)
   claim every index, cause in causes {
     left.charged_time_with_gaps(keys, keys[sum.key], right, causes, cause, shortest)
-      == ledger.time_charged(ledger.causes[index], sum.segments)
+      == ledger.time_charged(ledger.cause_of_item[index], sum.segments)
   } by {
-    segments = split.charged_to(ledger.causes[index], ledger.cover.segments, ledger.causes)
+    segments =
+      split.charged_to(ledger.cause_of_item[index], ledger.cover.segments, ledger.cause_of_item)
     prove every own, stretch in lefts {
       every position in stretch.start..stretch.end {
         right.charges_to(causes, cause, left.groups[own], position, shortest)
@@ -212,11 +213,11 @@ proof fn same_blame<P: Point, Group: Key, Cause: Key>(
 ) {
   require is_right_lined_up(right, rights, group, stretch)
   require causes.size == rights.size, 0 <= index < causes.size
-  require sums.are_first_indexes(ledger.causes, causes)
+  require sums.are_first_indexes(ledger.cause_of_item, causes)
   require are_bridged_segments(ledger.cover.segments, rights, shortest)
   claim every position in stretch.start..stretch.end {
     right.charges_to(causes, causes[index], group, position, shortest) == timeline.hold(
-      split.charged_to(ledger.causes[index], ledger.cover.segments, ledger.causes),
+      split.charged_to(ledger.cause_of_item[index], ledger.cover.segments, ledger.cause_of_item),
       timeline.place_of(stretch.group, position),
     )
   } by {
