@@ -131,87 +131,66 @@ pub fn Ledger.shares(self, own: [Segment]) -> List<Share> {
   shares
 }
 
-// This visits either the segments that `own` meets or its group's causes, whichever are fewer.
+// Adds each cause's part of `own` to `charged`. There are two ways to do that, with the same
+// result, and this takes the one that has fewer things to visit.
 fn Ledger.charge(self, own: Segment, edit charged: Map<Size, i128>) {
-  proved require every cause, steps in charged {
-    @cause_of_item.has(cause) and 0 < steps <= own.start
-  }
-
+  proved require @are_at_most(charged, own.start)
   claim never panics
   claim terminates
-  claim every cause, steps in charged { @cause_of_item.has(cause) and 0 < steps <= own.end }
-  claim every cause: Size {
-    (charged.get(cause) else 0)
-      == ((old charged).get(cause) else 0)
-        + all_shared(charged_to(cause, @cover.segments, @cause_of_item), own)
-  }
-
-  claim charged.values().sum() == (old charged).values().sum() + all_shared(@cover.segments, own)
+  claim @is_charged_for(own, old charged, charged)
 
   own_causes = @causes_in_group.get(own.group()) else return
   (first, after) = @cover.met_by(own)
   if after - first <= own_causes.size {
-    met = @cover.segments[first..after]
-    for done, segment in met {
-      invariant every cause, steps in charged {
-        @cause_of_item.has(cause)
-          and 0 < steps <= own.end
-          and (done == met.size or steps <= max(own.start, met[done].start))
-      }
-
-      invariant every cause: Size {
-        (charged.get(cause) else 0)
-          == ((old charged).get(cause) else 0)
-            + met[..done].sum(each => part_for(cause, each, @cause_of_item, own))
-      }
-
-      invariant charged.values().sum()
-        == (old charged).values().sum() + all_shared(met[..done], own)
-
-      charged.get_or_insert(@cause_of_item[segment.index], 0) += segment.overlap(own)
-    }
-
-    proof only_those_met(@cover.segments, first, after, segment => shared(segment, own))
-    prove every cause: Size {
-      met.sum(each => part_for(cause, each, @cause_of_item, own))
-        == all_shared(charged_to(cause, @cover.segments, @cause_of_item), own)
-    } by {
-      only_those_met(
-        @cover.segments,
-        first,
-        after,
-        each => part_for(cause, each, @cause_of_item, own),
-      )
-      parts_add_up(cause, @cover.segments, @cause_of_item, own)
-    }
+    proof met_are_enough(self, first, after, own)
+    @charge_each_segment(own, @cover.segments[first..after], edit charged)
   } else {
-    for done, cause in own_causes {
-      invariant every each, steps in charged { @cause_of_item.has(each) and 0 < steps <= own.end }
-      invariant every each: Size {
-        (charged.get(each) else 0)
-          == ((old charged).get(each) else 0)
-            + (if own_causes[..done].has(each) {
-              all_shared(charged_to(each, @cover.segments, @cause_of_item), own)
-            } else {
-              0
-            })
-      }
-
-      invariant charged.values().sum()
-        == (old charged).values().sum()
-          + shared_by(own_causes[..done], @cover.segments, @cause_of_item, own)
-
-      timeline =
-        @timeline_of_cause.get(cause) else panic("each cause that's charged has a timeline")
-      proof shared_is_counted(timeline.segments, own)
-      proof one_more_cause(own_causes[..done], cause, @cover.segments, @cause_of_item, own)
-      steps = timeline.time_in(own)
-      if steps > 0 { charged.get_or_insert(cause, 0) += steps }
-    }
-
-    prove shared_by(own_causes, @cover.segments, @cause_of_item, own)
-      == all_shared(@cover.segments, own)
+    @charge_each_cause(own, own_causes, edit charged)
   }
+}
+
+// `met` is the segments that overlap `own`.
+fn Ledger.charge_each_segment(self, own: Segment, met: [Segment], edit charged: Map<Size, i128>) {
+  proved require @are_at_most(charged, own.start), @are_met_by(met, own)
+  claim @is_charged_for(own, old charged, charged)
+
+  for done, segment in met {
+    invariant @are_at_most(charged, own.end)
+    invariant done == met.size or @are_at_most(charged, max(own.start, met[done].start))
+    invariant has_grown(
+      old charged,
+      charged,
+      cause => met[..done].sum(each => part_for(cause, each, @cause_of_item, own)),
+      all_shared(met[..done], own),
+    )
+
+    charged.get_or_insert(@cause_of_item[segment.index], 0) += segment.overlap(own)
+  }
+}
+
+// `causes` is those that are charged any time in `own`'s group.
+fn Ledger.charge_each_cause(self, own: Segment, causes: [Size], edit charged: Map<Size, i128>) {
+  proved require @are_at_most(charged, own.start)
+  proved require @causes_in_group.get(own.group()) is some(listed) and listed == causes
+  claim @is_charged_for(own, old charged, charged)
+
+  for done, cause in causes {
+    invariant @are_at_most(charged, own.end)
+    invariant has_grown(
+      old charged,
+      charged,
+      each => if causes[..done].has(each) { @part_of(own, each) } else { 0 },
+      shared_by(causes[..done], @cover.segments, @cause_of_item, own),
+    )
+
+    timeline = @timeline_of_cause.get(cause) else panic("each cause that's charged has a timeline")
+    proof shared_is_counted(timeline.segments, own)
+    proof one_more_cause(causes[..done], cause, @cover.segments, @cause_of_item, own)
+    steps = timeline.time_in(own)
+    if steps > 0 { charged.get_or_insert(cause, 0) += steps }
+  }
+
+  prove shared_by(causes, @cover.segments, @cause_of_item, own) == all_shared(@cover.segments, own)
 }
 
 pub spec fn charged_to(cause: Size, segments: [Segment], causes: [Size]) -> List<Segment> {
@@ -220,6 +199,50 @@ pub spec fn charged_to(cause: Size, segments: [Segment], causes: [Size]) -> List
 
 pub spec fn Ledger.time_charged(self, cause: Size, own: [Segment]) -> Int {
   time_where(own, at => hold(charged_to(cause, @cover.segments, @cause_of_item), at))
+}
+
+// How much of `own` is charged to a cause.
+spec fn Ledger.part_of(self, own: Segment, cause: Size) -> Int {
+  all_shared(charged_to(cause, @cover.segments, @cause_of_item), own)
+}
+
+// Each entry is for a real cause, and has some time, but no more than `limit`.
+spec fn Ledger.are_at_most(self, charged: Map<Size, i128>, limit: Int) -> Bool {
+  every cause, steps in charged { @cause_of_item.has(cause) and 0 < steps <= limit }
+}
+
+// `after` is `before`, with each cause's part of `own` added.
+spec fn Ledger.is_charged_for(
+  self,
+  own: Segment,
+  before: Map<Size, i128>,
+  after: Map<Size, i128>,
+) -> Bool {
+  @are_at_most(after, own.end)
+    and has_grown(before, after, cause => @part_of(own, cause), all_shared(@cover.segments, own))
+}
+
+spec fn has_grown(
+  before: Map<Size, i128>,
+  after: Map<Size, i128>,
+  added_to: fn(Size) -> Int,
+  added_in_all: Int,
+) -> Bool {
+  after.values().sum() == before.values().sum() + added_in_all and every cause: Size {
+    (after.get(cause) else 0) == (before.get(cause) else 0) + added_to(cause)
+  }
+}
+
+// The segments all overlap `own`, and have all of it that's covered, cause by cause.
+spec fn Ledger.are_met_by(self, met: [Segment], own: Segment) -> Bool {
+  are_in_order(met)
+    and (every segment in met {
+      segment.index < @cause_of_item.size and shared(segment, own) > 0
+    })
+    and all_shared(met, own) == all_shared(@cover.segments, own)
+    and every cause: Size {
+      met.sum(each => part_for(cause, each, @cause_of_item, own)) == @part_of(own, cause)
+    }
 }
 
 // Each segment's cause is in the list for its group.
@@ -246,6 +269,27 @@ spec fn shared_by(listed: [Size], segments: [Segment], causes: [Size], own: Segm
   } else {
     0
   })
+}
+
+proof fn met_are_enough(ledger: Ledger, first: Int, after: Int, own: Segment) {
+  spec segments = ledger.cover.segments
+
+  require 0 <= first <= after <= segments.size
+  require every index, segment in segments {
+    (first <= index < after) == (shared(segment, own) > 0)
+  }
+
+  claim ledger.are_met_by(segments[first..after], own)
+
+  causes = ledger.cause_of_item
+  only_those_met(segments, first, after, segment => shared(segment, own))
+  prove every cause: Size {
+    segments[first..after].sum(each => part_for(cause, each, causes, own))
+      == ledger.part_of(own, cause)
+  } by {
+    only_those_met(segments, first, after, each => part_for(cause, each, causes, own))
+    parts_add_up(cause, segments, causes, own)
+  }
 }
 
 proof fn parts_add_up(cause: Size, segments: [Segment], causes: [Size], own: Segment) {
