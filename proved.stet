@@ -1,6 +1,8 @@
 // A generic function's claims are proved for the types that it's called with. This file makes
 // those calls, with each type of point that the package supports, and has the claims that compare
-// one call with another.
+// one call with another. The lemmas behind those are in proofs/.
+
+part proofs/comparisons
 
 import time { Date }
 import ./core/counting { one_for_each }
@@ -119,23 +121,6 @@ fn join_by_default<P: Point, Group: Key + Copy>(
   }
 }
 
-proof fn one_pair_for_each<P: Point>(pairs: [Pair<P>], left: Int, are_matches: [Bool]) {
-  require pairs.all_distinct(pair => (pair.left, pair.right))
-  require every pair in pairs {
-    if pair.left == left { pair.right < are_matches.size and are_matches[pair.right] }
-  }
-
-  require every right, is_match in are_matches {
-    if is_match {
-      any pair in pairs { pair.left == left and pair.right == right }
-    }
-  }
-
-  claim pairs.count(pair => pair.left == left) == are_matches.count(is_match => is_match)
-
-  one_for_each(pairs.filter(pair => pair.left == left).map(pair => Int(pair.right)), are_matches)
-}
-
 // A row's lengths agree with the pieces that `coverage` gives its items.
 fn total_and_cut<P: Point, Group: Key + Copy>(
   left: Spans<P, Group>,
@@ -193,49 +178,6 @@ spec fn is_in<P: Point, Group: Key>(
       and left.includes(index, group, position)
       and pieces[index].count(piece => piece.holds(position)) > 0
   }
-}
-
-proof fn pieces_add_up<P: Point, Group: Key>(
-  left: Spans<P, Group>,
-  right: Spans<P, Group>,
-  keys: [Text],
-  key: Text,
-  covered: [List<Span<P>>],
-  uncovered: [List<Span<P>>],
-  shortest: Int,
-) {
-  require keys.size == left.item_count(), covered.size == keys.size, uncovered.size == keys.size
-  require every index in 0..keys.size {
-    every group: Group {
-      every position: Int {
-        if left.includes(index, group, position) {
-          covered[index].count(piece => piece.holds(position))
-              == Int(right.counts_as_covered(group, position, shortest))
-            and uncovered[index].count(piece => piece.holds(position))
-              == Int(not right.counts_as_covered(group, position, shortest))
-        }
-      }
-    }
-  }
-
-  claim left.covered_time_with_gaps(keys, key, right, shortest) == time_in(covered, left, keys, key)
-  claim left.whole_time(keys, key)
-    == left.covered_time_with_gaps(keys, key, right, shortest) + time_in(uncovered, left, keys, key)
-
-  spanjoin.opposites_add_up(
-    left,
-    keys,
-    key,
-    (group, position) => right.counts_as_covered(group, position, shortest),
-    (group, position) => is_in(uncovered, left, keys, key, group, position),
-  )
-  spanjoin.opposites_add_up(
-    left,
-    keys,
-    key,
-    (group, position) => is_in(covered, left, keys, key, group, position),
-    (group, position) => is_in(uncovered, left, keys, key, group, position),
-  )
 }
 
 // With the minimum left out, nobody is missing from the answer.
