@@ -3,7 +3,7 @@
 
 import ./stretch { Stretch }
 import ./timeline {
-  Segment, all_shared, are_in_order, end_of, hold, place_of, shared, start_of, take_up,
+  Segment, all_shared, are_in_order, end_of, hold, line_length, place_of, shared, start_of, take_up,
 }
 
 // The number of the segments' places that pass a test.
@@ -32,7 +32,7 @@ pub spec fn are_segments_of(
   keys: [Size],
   key: Int,
 ) -> Bool {
-  are_in_order(segments) and every at in 0..1 << 121 {
+  are_in_order(segments) and every at in 0..line_length {
     hold(segments, at) == is_taken(stretches, keys, key, stretches.size, at)
   }
 }
@@ -73,10 +73,10 @@ pub proof fn counted_once(
   require keys.size == stretches.size, are_segments_of(segments, stretches, keys, key)
   claim time_where(segments, test) == time_of_key(stretches, keys, key, test)
 
-  segments_on_line(segments, 1 << 121, test)
-  stretches_on_line(stretches, keys, key, stretches.size, 1 << 121, test)
+  segments_on_line(segments, line_length, test)
+  stretches_on_line(stretches, keys, key, stretches.size, line_length, test)
   count_same(
-    range_list(0, 1 << 121),
+    range_list(0, line_length),
     at => hold(segments, at) and test(at),
     at => is_taken(stretches, keys, key, stretches.size, at) and test(at),
   )
@@ -90,7 +90,7 @@ proof fn stretches_on_line(
   end: Int,
   test: fn(Int) -> Bool,
 ) {
-  require keys.size == stretches.size, 0 <= count <= stretches.size, end >= 1 << 121
+  require keys.size == stretches.size, 0 <= count <= stretches.size, end >= line_length
   decreases count
   claim range_list(0, count).sum(index => added_by(stretches, keys, key, index, test))
     == range_list(0, end).count(at => is_taken(stretches, keys, key, count, at) and test(at))
@@ -111,7 +111,7 @@ proof fn stretches_on_line(
 }
 
 proof fn segments_on_line(segments: [Segment], end: Int, test: fn(Int) -> Bool) {
-  require are_in_order(segments), end >= 1 << 121
+  require are_in_order(segments), end >= line_length
   claim time_where(segments, test)
     == range_list(0, end).count(at => hold(segments, at) and test(at))
 

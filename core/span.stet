@@ -47,7 +47,7 @@ pub Int is Point {
 pub Duration is Point {
   Length = Duration
   step = 1us
-  greatest_position = 1 << 60
+  greatest_position = 1 << 60  // This is the longest Duration that Stet has, about 36,000 years.
   fn position(self) -> Int { @micros() }
   fn at(position: Int) -> Duration {
     Duration.checked_from_micros(position) else panic("the length is too great for a Duration")
@@ -57,7 +57,7 @@ pub Duration is Point {
 pub Moment is Point {
   Length = Duration
   step = 1us
-  greatest_position = 1 << 59
+  greatest_position = 1 << 59  // This is the latest Moment, about 18,000 years after 1970.
   fn position(self) -> Int { @micros() }
   fn at(position: Int) -> Moment {
     Moment.checked_from_micros(position) else panic("the position didn't come from a Moment")

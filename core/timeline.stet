@@ -4,7 +4,10 @@ import ./stretch { Stretch }
 
 // The groups lie one after another along a single line, each with room for every Int. So spans of
 // different groups never overlap there, and no total is greater than the line is long.
-pub type Place = i128 where 0 <= it <= 1 << 121
+pub type Place = i128 where 0 <= it <= line_length
+
+// Each group takes up 2^64 places. Its number is a Size, so there are fewer than 2^57 groups.
+pub const line_length: i128 = 1 << 121
 
 fn place(group: Size, position: Int) -> Place { i128(group) * (1 << 64) + (1 << 63) + position }
 
