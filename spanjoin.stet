@@ -328,7 +328,8 @@ pub fn Spans.totals<P: Point, Group: Key + Copy, K: Key + Copy>(
   }
 
   check_key_count(keys.size, @spans.size)
-  Summed { lefts, rights, firsts, covering, found } = sum_by_key(self, right, keys, minimum, gap)
+  Setup { lefts, rights, firsts, covering, least } = set_up_totals(self, right, keys, minimum, gap)
+  found = sums.by_key(lefts, firsts, covering, least)
   proof same_totals(self, right, lefts, rights, keys, firsts, covering.segments, gap_steps(gap))
   found.map(sum => total<K, P.Length>(sum, keys))
 }
@@ -379,8 +380,9 @@ pub fn Spans.totals_by_cause<P: Point, Group: Key + Copy, K: Key + Copy, Cause: 
     fail WrongCauseCount { causes: causes.size, items: right.spans.size }
   }
 
-  Summed { lefts, rights, firsts, covering, found } = sum_by_key(self, right, keys, minimum, gap)
+  Setup { lefts, rights, firsts, covering, least } = set_up_totals(self, right, keys, minimum, gap)
   ledger = Ledger(covering, first_indexes(causes))
+  found = sums.by_key(lefts, firsts, ledger.cover, least)
 
   var rows = List<SplitTotal<K, Cause, P.Length>>()
   for done, sum in found {

@@ -28,29 +28,31 @@ fn check_key_count(keys: Size, items: Size) {
   if keys != items { fail WrongKeyCount { keys, items } }
 }
 
-// What both kinds of totals start from. `covering` is the right list's covered time, and `found`
-// has a sum for each row. The other fields are the converted lists, which only the proofs read.
-data Summed {
+// What both kinds of totals start from.
+data Setup {
   lefts: List<Stretch>,
   rights: List<Stretch>,
+  // For each left item, the index of the first one that has its key.
   firsts: List<Size>,
   covering: Timeline,
-  found: List<Sum>,
+  // The minimum, in steps.
+  least: Int,
 }
 
-fn sum_by_key<P: Point, Group: Key + Copy, K: Key + Copy>(
+// This stops short of adding up, since a split is about 5% slower if that comes before its Ledger
+// is made.
+fn set_up_totals<P: Point, Group: Key + Copy, K: Key + Copy>(
   left: Spans<P, Group>,
   right: Spans<P, Group>,
   keys: [K],
   minimum: P.Length?,
   gap: ShortestGap<P.Length>?,
-) -> Summed {
+) -> Setup {
   least = convert_minimum(minimum)
   (lefts, rights) = line_up(left, right)
   covering = Timeline(bridged_segments(rights, convert_gap(gap)))
   firsts = first_indexes(keys)
-  found = sums.by_key(lefts, firsts, covering, least)
-  Summed { lefts, rights, firsts, covering, found }
+  Setup { lefts, rights, firsts, covering, least }
 }
 
 fn total<K: Copy, Length: Point>(sum: Sum, keys: [K]) -> Total<K, Length> {
