@@ -152,6 +152,8 @@ fn Ledger.charge(self, own: Segment, edit charged: Map<Size, i128>) {
 // `met` is the segments that overlap `own`.
 fn Ledger.charge_each_segment(self, own: Segment, met: [Segment], edit charged: Map<Size, i128>) {
   proved require @are_at_most(charged, own.start), @are_met_by(met, own)
+  claim never panics
+  claim terminates
   claim @is_charged_for(own, old charged, charged)
 
   for done, segment in met {
@@ -172,6 +174,8 @@ fn Ledger.charge_each_segment(self, own: Segment, met: [Segment], edit charged: 
 fn Ledger.charge_each_cause(self, own: Segment, causes: [Size], edit charged: Map<Size, i128>) {
   proved require @are_at_most(charged, own.start)
   proved require @causes_in_group.get(own.group()) is some(listed) and listed == causes
+  claim never panics
+  claim terminates
   claim @is_charged_for(own, old charged, charged)
 
   for done, cause in causes {
