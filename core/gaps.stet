@@ -6,7 +6,7 @@ import ./timeline {
   Segment, are_in_order, end_of, hold, is_charged_rightly, segments_of, start_of, take_up,
 }
 
-fn is_short_gap(start: i128, end: i128, shortest: Int) -> Bool { end - start < shortest }
+fn is_short_gap(length: i128, shortest: Int) -> Bool { length < shortest }
 
 // All that the stretches cover, in order, as blocks with a gap between any two of a group.
 // Gaps of fewer steps than `shortest` are filled in.
@@ -60,7 +60,7 @@ pub fn bridged_blocks(stretches: [Stretch], shortest: Int) -> List<Stretch> {
 
     if edit blocks.last() is some(last)
         and last.group == stretch.group
-        and (stretch.start <= last.end or is_short_gap(last.end, stretch.start, shortest)) {
+        and (stretch.start <= last.end or is_short_gap(i128(stretch.start) - last.end, shortest)) {
       last.end = max(last.end, stretch.end)
     } else {
       blocks.push(stretch)
@@ -97,7 +97,7 @@ pub fn bridged_segments(stretches: [Stretch], shortest: Int) -> List<Segment> {
     (before, after) = (segments[next - 1], segments[next])
 
     // On the line, one group's end can be as little as a step from the next one's start.
-    if is_short_gap(before.end, after.start, shortest)
+    if is_short_gap(after.start - before.end, shortest)
         and stretches[before.index].group == stretches[after.index].group {
       segments[next - 1].end = after.start
     }
